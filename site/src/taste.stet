@@ -33,7 +33,7 @@ pub table Taste | feature: Feature | wish: Str                                  
   high_first    | :opening         | "a start on 11 or 12"                          | 2
   steady        | :rhythm          | "every note the same length"                   | 2
   quick_run     | :rhythm          | "three 1-beat notes in a row"                  | 3
-  wide_range    | :range           | "7 rungs or more from lowest to highest"       | 4
+  wide_range    | :range           | "both ends of the horn, 4 and 12"              | 4
   narrow_range  | :range           | "at most 3 rungs from lowest to highest"       | 3
   few_notes     | :length          | "just 3 notes"                                 | 2
   many_notes    | :length          | "7 notes or more"                              | 3
@@ -65,7 +65,7 @@ pub fn Taste.is_met_by(self, phrase: Phrase) -> Bool {
     :high_first => first.harmonic >= 11
     :steady => phrase.all(note => note.beats == first.beats)
     :quick_run => has_quick_run(phrase)
-    :wide_range => spans_at_least(phrase, 7)
+    :wide_range => spans_at_least(phrase, horn.highest - horn.lowest)
     :narrow_range => not spans_at_least(phrase, 4)
     :few_notes => phrase.size == 3
     :many_notes => phrase.size >= 7

@@ -19,7 +19,7 @@ table borderline(liking: Taste) -> (Str, Str) {
   :high_first   => ("11 8 8", "10 12 12")
   :steady       => ("4- 9- 6-", "4- 9- 6")
   :quick_run    => ("4- 5 6 7", "4 5 6- 7 8")
-  :wide_range   => ("12 8 5", "11 8 5")
+  :wide_range   => ("12 8 4", "12 8 5")
   :narrow_range => ("7 9 6", "7 9 5")
   :few_notes    => ("4 5 6", "4 5 6 7")
   :many_notes   => ("4 4 4 4 4 4 4", "4- 4- 4- 4- 4- 4-")

@@ -27,26 +27,28 @@ pub spec fn means(liking: Taste, call: Phrase) -> Bool {
     :quick_run => any i in 2..=end {
       call[i - 2].beats == 1 and call[i - 1].beats == 1 and call[i].beats == 1
     }
-    :wide_range => any i in 0..=end {
-      any j in 0..=end { gap(call, i, j) >= 7 }
-    }
+    :wide_range => sounds(call, 4) and sounds(call, 12)
     :narrow_range => every i in 0..=end {
       every j in 0..=end { gap(call, i, j) <= 3 }
     }
     :few_notes => call.size == 3
     :many_notes => call.size >= 7
-    :alphorn_fa => any note in call { note.harmonic == 11 }
+    :alphorn_fa => sounds(call, 11)
     :all_even => every note in call { note.harmonic is 4 | 6 | 8 | 10 | 12 }
   }
 }
 
-pub spec fn rises(call: Phrase, from: Int, to: Int) -> Bool {
+spec fn sounds(call: Phrase, harmonic: Int) -> Bool {
+  any note in call { note.harmonic == harmonic }
+}
+
+spec fn rises(call: Phrase, from: Int, to: Int) -> Bool {
   require 0 <= from and to < call.size
 
   every i in from..to { call[i].harmonic < call[i + 1].harmonic }
 }
 
-pub spec fn falls(call: Phrase, from: Int, to: Int) -> Bool {
+spec fn falls(call: Phrase, from: Int, to: Int) -> Bool {
   require 0 <= from and to < call.size
 
   every i in from..to { call[i].harmonic > call[i + 1].harmonic }
