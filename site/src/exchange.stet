@@ -1,0 +1,88 @@
+// One call across the valley, and all that comes of it. Sound takes its time to cross, so a herder
+// lights a peak some while after the call ends, and the answer takes as long again to come back.
+import ./evening { Alp, Evening, Herder }
+import ./horn { Phrase }
+import ./repertoire
+
+// Times are in milliseconds, from the first note of the call.
+pub const beat_ms = 360
+
+const sound_meters_a_second = 343
+
+pub data Reply { alp: Alp, is_pleased: Bool, heard_at: Int, answer: Phrase, answered_at: Int }
+
+pub type Exchange {
+  pub readonly tonight: Evening,
+  pub readonly call: Phrase,
+  pub readonly replies: List<Reply>,
+}
+  claim @replies.size == @tonight.herders.size
+  claim every i in 0..@replies.size { is_true_to(@replies[i], @tonight.herders[i], @call) }
+
+spec fn is_true_to(reply: Reply, herder: Herder, call: Phrase) -> Bool {
+  call_ends = horn.total_beats(call) * beat_ms
+  crossing = herder.alp.meters * 1000 / 343
+  reply.alp == herder.alp
+    and reply.is_pleased == herder.taste.is_met_by(call)
+    and herder.taste.is_met_by(reply.answer)
+    and reply.heard_at == call_ends + crossing
+    and reply.answered_at == call_ends + 2 * crossing
+}
+
+// Herders go through their answers in turn, one for each call that misses. A call that pleases them
+// all is the one that they play back.
+pub fn Exchange.new(take tonight: Evening, take call: Phrase, earlier_misses: Size) -> Exchange {
+  claim result.tonight == tonight and result.call == call
+
+  replies = tonight.herders.map(herder => reply_to(call, herder, tonight, earlier_misses))
+  Exchange { tonight, call, replies }
+}
+
+fn reply_to(call: Phrase, herder: Herder, tonight: Evening, earlier_misses: Size) -> Reply {
+  crossing = crossing_ms(herder.alp)
+  turn = earlier_misses % repertoire.answer_count
+  Reply {
+    alp: herder.alp,
+    is_pleased: herder.taste.is_met_by(call),
+    heard_at: length_ms(call) + crossing,
+    answer: if tonight.is_won_by(call) {
+      call
+    } else {
+      repertoire.answers_of(herder, tonight)[turn]
+    },
+    answered_at: length_ms(call) + 2 * crossing,
+  }
+}
+
+pub fn crossing_ms(alp: Alp) -> Int { alp.meters * 1000 / sound_meters_a_second }
+
+pub fn length_ms(phrase: Phrase) -> Int { horn.total_beats(phrase) * beat_ms }
+
+pub fn Reply.ends_at(self) -> Int { @answered_at + length_ms(@answer) }
+
+// Whether the peak of tonight's herder at this place is lit.
+pub fn Exchange.is_lit(self, place: Int, now: Int) -> Bool {
+  require 0 <= place < @replies.size
+  claim result
+    == (now >= @replies[place].heard_at and @tonight.herders[place].taste.is_met_by(@call))
+
+  reply = @replies[place]
+  reply.is_pleased and now >= reply.heard_at
+}
+
+pub fn Exchange.is_heard_by_all(self, now: Int) -> Bool {
+  @replies.all(reply => now >= reply.heard_at)
+}
+
+pub fn Exchange.is_harmony(self, now: Int) -> Bool {
+  claim result == every place in 0..@replies.size { @is_lit(place, now) }
+  claim result == (@is_heard_by_all(now) and @tonight.is_won_by(@call))
+
+  @replies.all(reply => reply.is_pleased and now >= reply.heard_at)
+}
+
+// Nobody is left waiting at a puzzle that has no answer.
+pub proof fn the_hidden_phrase_lights_the_range(exchange: Exchange, now: Int) {
+  require exchange.call == exchange.tonight.hidden and now >= 11_000
+  claim exchange.is_harmony(now)
+}
