@@ -1,0 +1,14 @@
+main { position: relative; display: grid; grid-template: minmax(19rem, 1fr) auto / minmax(0, 1fr); min-height: 100dvh }
+
+header {
+  position: absolute;
+  inset: 0 0 auto;
+  z-index: 2;
+  display: flex;
+  align-items: center;
+  gap: 0.5rem;
+  padding: 0.7rem var(--gutter);
+}
+
+h1 { margin: 0 auto 0 0; font-size: 1.6rem; font-weight: 600; line-height: 1 }
+h1 span { font-style: italic; font-weight: 400 }
