@@ -1,0 +1,64 @@
+// The call that the player is shaping. However it's edited, it stays within one breath.
+import ./horn { Harmonic, Note, Phrase, breath_beats, total_beats }
+
+pub type Draft { pub readonly notes: List<Note>, pub readonly cursor: Int }
+  claim total_beats(@notes) <= breath_beats
+  // The cursor is on the note that edits apply to.
+  claim @notes.is_empty() or 0 <= @cursor < @notes.size
+
+pub fn Draft.new() -> Draft { Draft { notes: [], cursor: 0 } }
+
+pub fn Draft.from_phrase(phrase: Phrase) -> Draft {
+  Draft { notes: phrase, cursor: phrase.size - 1 }
+}
+
+// This is none until there are enough notes to call with.
+pub fn Draft.phrase(self) -> Phrase? {
+  claim (result is none) == (@notes.size < 3)
+
+  Phrase.of(@notes)
+}
+
+pub fn Draft.breath_left(self) -> Int { breath_beats - total_beats(@notes) }
+
+pub fn Draft.chosen(self) -> Note? { @notes.get(@cursor) }
+
+// Adds a note of one beat, and returns false if there's no breath for it.
+pub fn Draft.add(edit self, harmonic: Harmonic) -> Bool {
+  claim result == (total_beats(old @notes) < breath_beats)
+  claim @notes == if result { old @notes + [Note { harmonic }] } else { old @notes }
+
+  if @breath_left() == 0 { return false }
+  @notes.push(Note { harmonic })
+  @cursor = @notes.size - 1
+  true
+}
+
+pub fn Draft.choose(edit self, index: Int) {
+  if 0 <= index < @notes.size { @cursor = index }
+}
+
+pub fn Draft.retune(edit self, harmonic: Harmonic) {
+  if not @notes.is_empty() { @notes[@cursor].harmonic = harmonic }
+}
+
+// Gets as near to this length as the horn and the breath allow.
+pub fn Draft.resize(edit self, beats: Int) {
+  note = @chosen() else return
+  @notes[@cursor].beats = beats.clamp(1, min(horn.longest_note, note.beats + @breath_left()))
+}
+
+pub fn Draft.remove(edit self) {
+  if @notes.is_empty() { return }
+  _ = @notes.remove(@cursor)
+  @cursor = max(@cursor - 1, 0)
+}
+
+// The index of the note that's sounding on this beat, counting both from 0.
+pub fn Draft.index_at(self, beat: Int) -> Int? {
+  for index in 0..@notes.size {
+    if beat < total_beats(@notes[..=index]) { return index }
+  }
+
+  none
+}
