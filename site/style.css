@@ -2,8 +2,7 @@
 
 @palette { color: #f2b84b }
 
-:root, .dark {
-  color-scheme: dark;
+.dark {
   --background: #10152b;
   --foreground: #f6f0e4;
   --card: #181f3c;
@@ -23,3 +22,8 @@
 .alp-ladina { --voice: #ffa9c6 }
 .alp-sepp { --voice: #dbe880 }
 .alp-odile { --voice: #cdb4ff }
+
+.panel { display: grid; align-content: start; gap: 0.55rem; min-width: 0; --gap: 0.25rem }
+.panel > header { display: flex; flex-wrap: wrap; align-items: baseline; justify-content: space-between; gap: 0 1rem }
+.panel > header h2 { margin: 0; font-size: 1.2rem }
+.panel > header p { margin: 0; color: var(--muted-foreground); font-size: 0.85rem }

@@ -12,3 +12,17 @@ header {
 
 h1 { margin: 0 auto 0 0; font-size: 1.6rem; font-weight: 600; line-height: 1 }
 h1 span { font-style: italic; font-weight: 400 }
+
+.desk {
+  display: grid;
+  grid-template-columns: 5fr 6fr;
+  gap: 1.5rem 2rem;
+  width: min(100%, 92rem);
+  margin-inline: auto;
+  padding: 0.5rem var(--gutter) 1rem;
+}
+
+@media (max-width: 62rem) {
+  main { grid-template-rows: clamp(16.5rem, 45vw, 24rem) auto; align-content: start }
+  .desk { grid-template-columns: minmax(0, 1fr) }
+}

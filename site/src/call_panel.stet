@@ -1,0 +1,40 @@
+// Where the player shapes a call and sends it.
+import icons { Icon }
+import ./draft { Draft }
+import ./ladder { Ladder }
+import ./shaping
+import ./horn
+
+pub view CallPanel() {
+  is_empty = shaping.call.notes.is_empty()
+
+  <section class="panel">
+    <header>
+      <h2>"Your call"</h2>
+      <p class="breath" role="status">{advice(shaping.call)}</p>
+    </header>
+    <Ladder/>
+    <div class="row">
+      <button class="ghost" disabled={is_empty} on.click={shaping.remove_note()}>
+        <Icon name={icons.delete}/>"Remove note"
+      </button>
+      <button class="ghost" disabled={is_empty} on.click={shaping.start_from(Draft())}>
+        "Clear"
+      </button>
+    </div>
+  </section>
+}
+
+fn advice(call: Draft) -> Text {
+  missing = horn.fewest_notes - call.notes.size
+  if call.notes.is_empty() {
+    return "{missing} notes or more, in one breath of {horn.breath_beats} beats"
+  }
+
+  if missing > 0 {
+    return "Add {missing.with_noun("more note", "more notes")} to make a call"
+  }
+
+  if call.breath_left() == 0 { return "Out of breath, with no room for more" }
+  "{call.breath_left().with_noun("beat", "beats")} of breath left"
+}

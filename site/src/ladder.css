@@ -1,0 +1,76 @@
+#ladder {
+  position: relative;
+  display: grid;
+  grid-template-columns: 3.4rem 1fr;
+  gap: 0.4rem;
+  height: 15.2rem;
+  border-radius: 0.5rem;
+  touch-action: none;
+  user-select: none;
+  -webkit-user-select: none;
+}
+
+.pads, .roll { display: grid; grid-template-rows: repeat(9, minmax(0, 1fr)); min-height: 0 }
+
+.pad {
+  display: flex;
+  align-items: center;
+  justify-content: space-between;
+  min-height: 0;
+  margin: 1px 0;
+  padding: 0 0.5rem;
+  border-radius: 0.35rem;
+  background: var(--accent);
+  font-size: 0.85rem;
+}
+
+.pad:hover { background: #3b4781 }
+.pad.held { background: var(--gold); color: #33200a }
+
+.roll {
+  grid-template-columns: repeat(12, minmax(0, 1fr));
+  margin: 0;
+  padding: 0;
+  border-radius: 0.5rem;
+  background:
+    linear-gradient(transparent calc(50% - 1px), #3a4578 0 50%, transparent 0) 0 0 / 100% calc(100% / 9),
+    linear-gradient(90deg, transparent 50%, #ffffff07 0) 0 0 / calc(100% / 6) 100%,
+    var(--card);
+  cursor: pointer;
+}
+
+.bar {
+  display: grid;
+  place-content: center;
+  margin: 2px;
+  border-radius: 1rem;
+  background: linear-gradient(#f4cd92, #dea45a);
+  color: #33200a;
+  font-size: 0.8rem;
+  font-weight: 700;
+  cursor: move;
+}
+
+.bar[aria-current="true"] { box-shadow: 0 0 0 2px var(--card), 0 0 0 3.5px var(--foreground) }
+
+.invitation {
+  position: absolute;
+  top: 50%;
+  left: calc(50% + 1.9rem);
+  translate: -50% -50%;
+  display: grid;
+  margin: 0;
+  padding: 0.7rem 1.2rem;
+  border-radius: 0.6rem;
+  background: var(--background);
+  color: var(--muted-foreground);
+  text-align: center;
+  white-space: nowrap;
+  pointer-events: none;
+}
+
+.invitation strong { color: var(--foreground) }
+
+@media (pointer: coarse) {
+  #ladder { height: 18rem }
+}

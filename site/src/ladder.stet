@@ -1,0 +1,98 @@
+// The ladder of harmonics that a call is shaped on. It has a rung for each note of the horn, and a
+// column for each beat of a breath.
+import ./horn { Harmonic, Note }
+import ./shaping
+
+const rungs = horn.highest - horn.lowest + 1
+
+// A drag sideways is measured from the beat where it began, and the length that the note had then.
+data Drag { from_beat: F64, beats: Int, has_stretched: Bool = false }
+
+var drag = Drag { from_beat: 0.0, beats: 1 }
+
+fn beat_at(event: PointerEvent) -> F64 { event.x / event.width * F64(horn.breath_beats) }
+
+fn harmonic_at(event: PointerEvent) -> Harmonic {
+  horn.highest - (event.y / event.height * F64(rungs)).floor().to_int_clamped(0, rungs - 1)
+}
+
+// A press above or below a note moves it there, and one beyond the last note adds another.
+fn press(event: PointerEvent) {
+  if event.button != 0 { return }
+  beat = beat_at(event).floor().to_int_clamped(0, horn.breath_beats - 1)
+  match shaping.call.index_at(beat) {
+    some(index) => shaping.grab(index, harmonic_at(event), :pointer(event.id))
+    none => shaping.blow(harmonic_at(event), :pointer(event.id))
+  }
+
+  note = shaping.call.chosen() else return
+  @drag = Drag { from_beat: beat_at(event), beats: note.beats }
+}
+
+fn slide(event: PointerEvent) {
+  if shaping.grip != :pointer(event.id) { return }
+  shaping.retune(harmonic_at(event))
+  stretch =
+    (beat_at(event) - @drag.from_beat).round().to_int_clamped(-horn.longest_note, horn.longest_note)
+  if stretch != 0 { @drag.has_stretched = true }
+  if @drag.has_stretched { shaping.resize(@drag.beats + stretch) }
+}
+
+pub view Ladder() {
+  <div
+    id="ladder"
+    role="group"
+    aria-label="The ladder of harmonics"
+    tabindex="0"
+    on.pointerup={shaping.release(:pointer(event.id))}
+    on.pointercancel={shaping.release(:pointer(event.id))}
+    on.contextmenu.prevent={}
+  >
+    <div class="pads">
+      for harmonic in reverse horn.lowest..=horn.highest { <Pad harmonic={harmonic}/> }
+    </div>
+    <ol
+      class="roll"
+      aria-label="Your notes"
+      on.pointerdown={press(event)}
+      on.pointermove={slide(event)}
+    >
+      for index, note in shaping.call.notes key index {
+        start = horn.total_beats(shaping.call.notes[..index])
+        <Bar note={note} start={start} is_chosen={index == shaping.call.cursor}/>
+      }
+    </ol>
+    if shaping.call.notes.is_empty() {
+      <p class="invitation">
+        <strong>"Press a rung to blow a note."</strong>"Hold it to make it longer."
+      </p>
+    }
+  </div>
+}
+
+// The empty move handler keeps the pointer, so that a note ends even if it's let go elsewhere. A
+// click with no count comes from a keyboard or a screen reader.
+view Pad(harmonic: Harmonic) {
+  <button
+    class="plain pad"
+    class.held={shaping.grip is not none and shaping.call.chosen()?.harmonic == harmonic}
+    aria-label="Blow harmonic {harmonic}"
+    on.pointerdown={if event.button == 0 { shaping.blow(harmonic, :pointer(event.id)) }}
+    on.pointermove={}
+    on.click={if event.click_count == 0 { shaping.blow(harmonic, held_by: none) }}
+  >
+    <b>{harmonic}</b>
+  </button>
+}
+
+view Bar(note: Note, start: Int, is_chosen: Bool) {
+  <li
+    class="bar"
+    aria-label={note.spell()}
+    aria-current={is_chosen}
+    style.grid-row={horn.highest - note.harmonic + 1}
+    style.grid-column="{start + 1} / span {note.beats}"
+  >
+    {note.harmonic}
+  </li>
+}
