@@ -4,7 +4,9 @@ import ./valley { Valley }
 
 view Page() {
   <main class="dark">
-    <header><h1>"Alphorn " <span>"Across the Valley"</span></h1></header>
+    <header>
+      <h1>"Alphorn " <span>"Across the Valley"</span></h1>
+    </header>
     <Valley/>
     <div class="desk"><CallPanel/></div>
   </main>

@@ -4,6 +4,7 @@ import ./draft { Draft }
 import ./ladder { Ladder }
 import ./shaping
 import ./horn
+import ./game
 
 pub view CallPanel() {
   is_empty = shaping.call.notes.is_empty()
@@ -21,8 +22,18 @@ pub view CallPanel() {
       <button class="ghost" disabled={is_empty} on.click={shaping.start_from(Draft())}>
         "Clear"
       </button>
+      <button class="primary end" disabled={shaping.call.phrase() is none} on.click={send()}>
+        <Icon name={icons.mountain}/>"Call across the valley"
+      </button>
     </div>
   </section>
+}
+
+pub fn send() {
+  if shaping.call.phrase() is some(phrase) {
+    shaping.let_go()
+    game.send(phrase)
+  }
 }
 
 fn advice(call: Draft) -> Text {

@@ -34,6 +34,8 @@ pub type Evening {
     }
   }
   claim 3 <= @herders.size <= 5
+  // Each has an alp of their own.
+  claim every place in 0..@herders.size { @herders[place].alp == Alp.all[place] }
 
 // The number is the seed, so an evening is the same for everyone who plays it.
 pub fn Evening.new(number: EveningNumber) -> Evening {

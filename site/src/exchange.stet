@@ -70,6 +70,34 @@ pub fn Exchange.is_lit(self, place: Int, now: Int) -> Bool {
   reply.is_pleased and now >= reply.heard_at
 }
 
+pub fn Exchange.lit_alps(self, now: Int) -> List<Alp> {
+  claim every alp: Alp {
+    result.has(alp) == any place in 0..@replies.size {
+      @tonight.herders[place].alp == alp and @is_lit(place, now)
+    }
+  }
+
+  var alps = List<Alp>()
+  for place, reply in @replies {
+    if @is_lit(place, now) { alps.push(reply.alp) }
+  }
+
+  alps
+}
+
+pub fn Exchange.reply_from(self, alp: Alp) -> Reply? {
+  @replies.first_where(reply => reply.alp == alp)
+}
+
+pub fn Exchange.ends_at(self) -> Int {
+  @replies.map(reply => reply.ends_at()).max() else panic("an evening has herders")
+}
+
+// How far the end of the call has traveled. It's negative while the call is being blown.
+pub fn Exchange.meters_crossed(self, now: Int) -> F64 {
+  F64((now - length_ms(@call)) * sound_meters_a_second) / 1000.0
+}
+
 pub fn Exchange.is_heard_by_all(self, now: Int) -> Bool {
   @replies.all(reply => now >= reply.heard_at)
 }

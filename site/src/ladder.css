@@ -53,6 +53,9 @@
 
 .bar[aria-current="true"] { box-shadow: 0 0 0 2px var(--card), 0 0 0 3.5px var(--foreground) }
 
+.overlay { position: absolute; inset: 0 0 0 3.8rem; pointer-events: none }
+.playhead { height: 100%; border-right: 2px solid var(--gold); background: linear-gradient(90deg, transparent, #ffd16622) }
+
 .invitation {
   position: absolute;
   top: 50%;

@@ -2,6 +2,8 @@
 // column for each beat of a breath.
 import ./horn { Harmonic, Note }
 import ./shaping
+import ./game
+import ./exchange
 
 const rungs = horn.highest - horn.lowest + 1
 
@@ -62,6 +64,7 @@ pub view Ladder() {
         <Bar note={note} start={start} is_chosen={index == shaping.call.cursor}/>
       }
     </ol>
+    if game.is_blowing and game.so_far.calls.last() == shaping.call.phrase() { <Playhead/> }
     if shaping.call.notes.is_empty() {
       <p class="invitation">
         <strong>"Press a rung to blow a note."</strong>"Hold it to make it longer."
@@ -83,6 +86,12 @@ view Pad(harmonic: Harmonic) {
   >
     <b>{harmonic}</b>
   </button>
+}
+
+view Playhead() {
+  percent = 100.0 * F64(game.now) / F64(horn.breath_beats * exchange.beat_ms)
+
+  <div class="overlay"><div class="playhead" style.width="{percent}%"></div></div>
 }
 
 view Bar(note: Note, start: Int, is_chosen: Bool) {

@@ -1,5 +1,6 @@
 // Steps and questions that the page tests share.
 import test_tabs { BrowserTab, css, wait }
+import ./evening { Alp }
 import ./notation { notes }
 
 // Blows notes such as "4 8 6--" by holding their pads.
@@ -17,4 +18,22 @@ pub fn on_ladder(tab: BrowserTab) -> Text {
   List
     .filled_by(tab.count(css(".bar")), i => tab.name_of(css(".bar:nth-child({i + 1})")))
     .join(", ")
+}
+
+// Sends a new call, without waiting for the answers.
+pub fn send(tab: BrowserTab, call: Str) {
+  if tab.is_enabled("Clear") { tab.click("Clear") }
+  blow(tab, call)
+  tab.click("Call across the valley")
+}
+
+pub fn send_and_skip(tab: BrowserTab, call: Str) {
+  send(tab, call)
+  wait(1s)
+  tab.click("Skip ahead")
+}
+
+// The herders whose mountains are drawn alight.
+pub fn lit_peaks(tab: BrowserTab) -> List<Alp> {
+  Alp.all.filter(alp => tab.count(css(".peak.lit[data-alp={alp.name}]")) == 1)
 }

@@ -1,0 +1,18 @@
+// What the player has done on one evening. Everything else is worked out from this.
+import ./evening { Evening }
+import ./exchange { Exchange }
+import ./horn { Phrase }
+
+// Each call takes some of the daylight, though play goes on after dark.
+pub const calls_of_daylight = 8
+
+pub data Sitting { calls: List<Phrase> = [] }
+
+pub fn Sitting.latest_exchange(self, tonight: Evening) -> Exchange? {
+  claim (result is none) == @calls.is_empty()
+  claim if result is some(latest) { latest.call == @calls.last() and latest.tonight == tonight }
+
+  call = try @calls.last()
+  earlier_misses = @calls[..@calls.size - 1].count(earlier => not tonight.is_won_by(earlier))
+  Exchange(tonight, call, earlier_misses)
+}

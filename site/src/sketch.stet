@@ -1,0 +1,25 @@
+// A small drawing of a phrase, laid out as it would be on the ladder.
+import ./horn { Note }
+
+const beat_width = 10
+const rung_height = 4
+
+// Only the notes that begin before `until_beat` are drawn, so that an answer can appear as it's
+// heard.
+pub view Sketch(notes: [Note], until_beat: Int = horn.breath_beats) {
+  <svg class="sketch" viewBox="-3 0 126 50" aria-hidden="true">
+    <path d="M0 {y_of(12)}h120M0 {y_of(8)}h120M0 {y_of(4)}h120" class="rungs"/>
+    for index, note in notes key index {
+      start = horn.total_beats(notes[..index])
+      if start >= until_beat { continue }
+      (x, y, width) = (start * beat_width, y_of(note.harmonic), note.beats * beat_width)
+      if index > 0 {
+        <path d="M{x - 2} {y_of(notes[index - 1].harmonic)}L{x + 2} {y}" class="slur"/>
+      }
+      <rect x={x + 1} y={y - 2} width={width - 2} height="4" rx="2"/>
+      <text x={x + width / 2} y={y - 4}>{note.harmonic}</text>
+    }
+  </svg>
+}
+
+fn y_of(harmonic: Int) -> Int { 13 + (horn.highest - harmonic) * rung_height }

@@ -1,0 +1,53 @@
+import test_tabs { BrowserTab, css, open_tab, wait }
+import ./playing { blow, lit_peaks, send, send_and_skip }
+
+with test_tabs
+
+fn shadow_line(tab: BrowserTab) -> F64? { tab.attribute(css("#alpenglow"), "y2")?.to_float() }
+
+test "a call needs three notes" {
+  tab = open_tab("/")
+  blow(tab, "4 5")
+  expect tab.is_disabled("Call across the valley")
+  blow(tab, "6")
+  expect tab.is_enabled("Call across the valley")
+}
+
+// The call ends at 1.08 s. It reaches Vreni at 1.81 s, Ueli at 3.27 s and Ladina at 4.72 s.
+test "a peak lights when the call arrives, and the answer comes back later" {
+  tab = open_tab("/")
+  send(tab, "4 10 8")
+  wait(1.7s)
+  expect lit_peaks(tab) == []
+  wait(0.3s)
+  expect lit_peaks(tab) == [:vreni] and tab.count(css(".bubble")) == 0
+  wait(0.7s)
+  expect tab.texts(css(".alp-vreni .bubble text")) == ["4"]
+  wait(1.8s)
+  expect tab.texts(css(".alp-vreni .bubble text")) == ["4", "8", "6"]
+  expect lit_peaks(tab) == [:vreni]
+  wait(0.4s)
+  expect lit_peaks(tab) == [:vreni, :ladina]
+  wait(10s)
+  expect lit_peaks(tab) == [:vreni, :ladina] and tab.count(css(".beacon")) == 2
+  expect tab.count(css(".bubble")) == 0 and not tab.is_visible("Skip ahead")
+}
+
+test "the peaks follow the latest call alone, even if it cuts in on another" {
+  tab = open_tab("/")
+  send(tab, "4 10 8")
+  wait(2s)
+  send(tab, "4 5 6--")
+  expect lit_peaks(tab) == []
+  wait(6s)
+  expect lit_peaks(tab) == [:ueli]
+}
+
+test "the shadow climbs the peaks with each call, and a double click is one call" {
+  tab = open_tab("/")
+  expect shadow_line(tab) == 410.0
+  send_and_skip(tab, "4 5 6")
+  tab.double_click("Call across the valley")
+  wait(6s)
+  expect shadow_line(tab) == 332.5
+}
