@@ -1,13 +1,32 @@
 // Alphorn Across the Valley: find the one call that pleases every herder.
+import icons { Icon }
 import ./call_panel { CallPanel }
+import ./speaker { Speaker }
+import ./synthesizer { Synthesizer }
 import ./valley { Valley }
+
+with Speaker = Synthesizer {}
 
 view Page() {
   <main class="dark">
     <header>
       <h1>"Alphorn " <span>"Across the Valley"</span></h1>
+      <MuteButton/>
     </header>
     <Valley/>
     <div class="desk"><CallPanel/></div>
   </main>
+}
+
+view MuteButton() {
+  var is_muted = false
+
+  fn toggle() {
+    @is_muted = not @is_muted
+    Speaker.set_muted(@is_muted)
+  }
+
+  <button class="ghost icon" aria-label="Mute" aria-pressed={@is_muted} on.click={toggle()}>
+    <Icon name={if @is_muted { icons.volume_x } else { icons.volume_2 }}/>
+  </button>
 }

@@ -1,7 +1,9 @@
 // The state of the evening, and the clock that carries a call across the valley.
 import ./evening { Alp, Evening }
 import ./horn { Phrase }
+import ./score
 import ./sitting { Sitting }
+import ./speaker { Speaker }
 import ./exchange
 
 // By this time, the last answer to any call has died away.
@@ -34,7 +36,9 @@ pub fn send(call: Phrase) {
 action carry() {
   restart if running
 
-  end = @latest?.ends_at() else return
+  crossing = @latest else return
+  Speaker.play(:valley, score.of_exchange(crossing))
+  end = crossing.ends_at()
   began = Clock.monotonic()
   @now = 0
   while @now < end {
@@ -48,5 +52,6 @@ action carry() {
 // Jumps to when every answer has been heard.
 pub fn settle() {
   carry.stop()
+  Speaker.play(:valley, [])
   @now = long_after
 }

@@ -1,7 +1,8 @@
 import test_tabs { BrowserTab, css, open_blank_tab, open_tab, wait }
-import ./playing { blow, on_ladder }
+import ./playing { Silence, blow, on_ladder }
+import ./speaker { Speaker }
 
-with test_tabs
+with test_tabs, Speaker = Silence {}
 
 // Points at the middle of a cell, counting beats from 1.
 fn point_at(tab: BrowserTab, beat: Int, harmonic: Int) {

@@ -2,6 +2,17 @@
 import test_tabs { BrowserTab, css, wait }
 import ./evening { Alp }
 import ./notation { notes }
+import ./score { Tone }
+import ./speaker { Channel, Speaker }
+
+// Stands in for the synthesizer, which needs a real browser.
+pub data Silence {}
+
+pub Silence is Speaker {
+  fn play(self, _channel: Channel, _tones: [Tone]) {}
+  fn release(self, _channel: Channel) {}
+  fn set_muted(self, _is_muted: Bool) {}
+}
 
 // Blows notes such as "4 8 6--" by holding their pads.
 pub fn blow(tab: BrowserTab, call: Str) {

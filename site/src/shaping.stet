@@ -1,7 +1,9 @@
 // The state of the call that's being shaped, and of the key or the finger that's shaping it.
 import ./draft { Draft }
 import ./exchange
-import ./horn { Harmonic }
+import ./horn { Beats, Harmonic, Note }
+import ./score
+import ./speaker { Speaker }
 
 // What's holding a note. Only the latest one counts, so letting go of an earlier one does nothing.
 pub type Grip = key(Text) | pointer(Int)
@@ -14,7 +16,14 @@ pub fn blow(harmonic: Harmonic, held_by: Grip?) {
   let_go()
   if not @call.add(harmonic) { return }
   @grip = held_by
+  sound(harmonic)
   if held_by is not none { swell() }
+}
+
+// A note that nothing is holding has to end by itself.
+fn sound(harmonic: Harmonic) {
+  beats: Beats = if @grip is none { 1 } else { horn.longest_note }
+  Speaker.play(:lips, score.of_notes([Note { harmonic, beats }]))
 }
 
 action swell() {
@@ -31,6 +40,7 @@ pub fn grab(index: Int, harmonic: Harmonic, held_by: Grip) {
   choose(index)
   @call.retune(harmonic)
   @grip = held_by
+  sound(harmonic)
 }
 
 pub fn release(held_by: Grip) {
@@ -38,8 +48,10 @@ pub fn release(held_by: Grip) {
 }
 
 pub fn let_go() {
+  if @grip is none { return }
   swell.stop()
   @grip = none
+  Speaker.release(:lips)
 }
 
 // A key that's let go in another window is never reported.
@@ -55,7 +67,12 @@ pub fn choose(index: Int) {
   @call.choose(index)
 }
 
-pub fn retune(harmonic: Harmonic) { @call.retune(harmonic) }
+pub fn retune(harmonic: Harmonic) {
+  note = @call.chosen() else return
+  if note.harmonic == harmonic { return }
+  @call.retune(harmonic)
+  sound(harmonic)
+}
 
 pub fn resize(beats: Int) {
   swell.stop()

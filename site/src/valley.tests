@@ -1,7 +1,8 @@
 import test_tabs { BrowserTab, css, open_tab, wait }
-import ./playing { blow, lit_peaks, send, send_and_skip }
+import ./playing { Silence, blow, lit_peaks, send, send_and_skip }
+import ./speaker { Speaker }
 
-with test_tabs
+with test_tabs, Speaker = Silence {}
 
 fn shadow_line(tab: BrowserTab) -> F64? { tab.attribute(css("#alpenglow"), "y2")?.to_float() }
 

@@ -1,0 +1,15 @@
+// All of the page's sound goes through this port, so that a test can listen to it.
+import ./score { Tone }
+
+// The note under the player's finger, and a call with its answers, can sound at the same time.
+pub type Channel = lips | valley
+
+pub port Speaker {
+  // Replaces whatever the channel was playing, so an empty list silences it.
+  play(channel: Channel, tones: [Tone])
+
+  // Lets the channel die away, once it has sounded for long enough to be heard.
+  release(channel: Channel)
+
+  set_muted(is_muted: Bool)
+}

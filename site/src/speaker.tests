@@ -1,0 +1,42 @@
+import test_tabs { open_tab }
+import ./playing { Silence, send }
+
+with test_tabs, Speaker = Silence {}
+
+fn playing_on(channel: Channel) -> List<Tone> {
+  latest = Speaker.play.calls.last_where(call => call.args.channel == channel) else return []
+  latest.args.tones
+}
+
+test "the horn sounds while a note is held" {
+  tab = open_tab("/")
+  tab.hover("Blow harmonic 7")
+  tab.pointer_down()
+  expect playing_on(:lips).map(tone => tone.harmonic) == [7]
+  expect Speaker.release.calls.size == 0
+  tab.pointer_up()
+  expect Speaker.release.calls.size == 1
+}
+
+test "a call is heard as it was shaped, and each answer after its own delay" {
+  tab = open_tab("/")
+  send(tab, "4 10- 8")
+  tones = playing_on(:valley)
+  own = tones.filter(tone => tone.from is none)
+  expect own.map(tone => (tone.harmonic, tone.starts_at, tone.length))
+    == [(4, 0, 360), (10, 360, 720), (8, 1080, 360)]
+
+  // Sound takes 4,372 ms to go the 750 meters to Ueli and back.
+  from_ueli = tones.filter(tone => tone.from == :ueli)
+  expect from_ueli.map(tone => tone.harmonic) == [5, 6, 7, 8, 9]
+  expect from_ueli[0].starts_at == 1440 + 4372
+  tab.click("Skip ahead")
+  expect playing_on(:valley) == []
+}
+
+test "the sound can be turned off and on" {
+  tab = open_tab("/")
+  tab.click("Mute")
+  tab.click("Mute")
+  expect Speaker.set_muted.calls.map(call => call.args.is_muted) == [true, false]
+}
