@@ -23,7 +23,14 @@
 .alp-sepp { --voice: #dbe880 }
 .alp-odile { --voice: #cdb4ff }
 
+h2, h3 { font-family: var(--font-heading) }
+
 .panel { display: grid; align-content: start; gap: 0.55rem; min-width: 0; --gap: 0.25rem }
 .panel > header { display: flex; flex-wrap: wrap; align-items: baseline; justify-content: space-between; gap: 0 1rem }
 .panel > header h2 { margin: 0; font-size: 1.2rem }
 .panel > header p { margin: 0; color: var(--muted-foreground); font-size: 0.85rem }
+
+/* A button that holds a sketch of a phrase. */
+.tile { display: grid; place-items: center; aspect-ratio: 126 / 60; min-height: 0; padding: 0; border-radius: 0.4rem; background: #0c1023; color: inherit }
+.tile:hover { background: var(--accent) }
+.tile[aria-current="true"] { box-shadow: inset 0 0 0 1px }

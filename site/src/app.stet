@@ -1,6 +1,8 @@
 // Alphorn Across the Valley: find the one call that pleases every herder.
 import icons { Icon }
+import widgets/tooltips
 import ./call_panel { CallPanel }
+import ./notebook { Notebook }
 import ./speaker { Speaker }
 import ./synthesizer { Synthesizer }
 import ./valley { Valley }
@@ -14,7 +16,8 @@ view Page() {
       <MuteButton/>
     </header>
     <Valley/>
-    <div class="desk"><CallPanel/></div>
+    <div class="desk"><CallPanel/><Notebook/></div>
+    <tooltips.Tooltips/>
   </main>
 }
 

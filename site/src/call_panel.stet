@@ -19,7 +19,7 @@ pub view CallPanel() {
       <button class="ghost" disabled={is_empty} on.click={shaping.remove_note()}>
         <Icon name={icons.delete}/>"Remove note"
       </button>
-      <button class="ghost" disabled={is_empty} on.click={shaping.start_from(Draft())}>
+      <button class="ghost" disabled={is_empty and game.studied is none} on.click={clear()}>
         "Clear"
       </button>
       <button class="primary end" disabled={shaping.call.phrase() is none} on.click={send()}>
@@ -34,6 +34,11 @@ pub fn send() {
     shaping.let_go()
     game.send(phrase)
   }
+}
+
+pub fn clear() {
+  shaping.start_from(Draft())
+  game.stop_studying()
 }
 
 fn advice(call: Draft) -> Text {

@@ -16,8 +16,13 @@ pub live latest = @so_far.latest_exchange(@tonight)
 // This counts milliseconds since the latest call began.
 pub var now = long_after
 
+// An answer that the player has picked out, which is traced on the ladder.
+pub data Study { from: Alp, phrase: Phrase }
+pub var studied: Study? = none
+
 pub live lit: List<Alp> = @latest?.lit_alps(@now) else []
 pub live is_blowing = @latest is some(latest) and @now < exchange.length_ms(latest.call)
+pub live is_heard_by_all = @latest?.is_heard_by_all(@now) else false
 pub live is_echoing = carry.running
 
 // The shadow takes five seconds to climb after each call.
@@ -26,10 +31,29 @@ pub live dusk = {
   min((F64(@so_far.calls.size) - still_to_climb) / F64(sitting.calls_of_daylight), 1.0)
 }
 
+// Every miss earns an answer, but the latest may still be on its way.
+pub fn answers_heard(from: Alp) -> Int {
+  crossing = @latest else return 0
+  is_on_its_way = crossing.reply_from(from) is some(reply) and @now < reply.answered_at
+  misses = @so_far.misses(@tonight)
+  if is_on_its_way and not @tonight.is_won_by(crossing.call) { misses - 1 } else { misses }
+}
+
+pub fn study(answer: Study) {
+  @studied = answer
+  Speaker.play(:nearby, score.of_notes(answer.phrase, from: answer.from))
+}
+
+pub fn stop_studying() {
+  @studied = none
+  Speaker.play(:nearby, [])
+}
+
 pub fn send(call: Phrase) {
   // Pressing twice shouldn't spend two calls' worth of daylight.
   if @is_blowing and @so_far.calls.last() == call { return }
   @so_far.calls.push(call)
+  stop_studying()
   carry()
 }
 

@@ -40,6 +40,7 @@
 }
 
 .bar {
+  z-index: 1;
   display: grid;
   place-content: center;
   margin: 2px;
@@ -54,6 +55,8 @@
 .bar[aria-current="true"] { box-shadow: 0 0 0 2px var(--card), 0 0 0 3.5px var(--foreground) }
 
 .overlay { position: absolute; inset: 0 0 0 3.8rem; pointer-events: none }
+.tracing { display: grid; grid-template: repeat(9, minmax(0, 1fr)) / repeat(12, minmax(0, 1fr)); color: var(--voice) }
+.traced { display: flex; align-items: center; margin: 1px; padding-left: 0.35rem; border: 1.5px dashed; border-radius: 1rem; background: #181f3c44; font-size: 0.7rem }
 .playhead { height: 100%; border-right: 2px solid var(--gold); background: linear-gradient(90deg, transparent, #ffd16622) }
 
 .invitation {

@@ -12,6 +12,8 @@ data Drag { from_beat: F64, beats: Int, has_stretched: Bool = false }
 
 var drag = Drag { from_beat: 0.0, beats: 1 }
 
+fn row_of(note: Note) -> Int { horn.highest - note.harmonic + 1 }
+
 fn beat_at(event: PointerEvent) -> F64 { event.x / event.width * F64(horn.breath_beats) }
 
 fn harmonic_at(event: PointerEvent) -> Harmonic {
@@ -65,7 +67,9 @@ pub view Ladder() {
       }
     </ol>
     if game.is_blowing and game.so_far.calls.last() == shaping.call.phrase() { <Playhead/> }
-    if shaping.call.notes.is_empty() {
+    if game.studied is some(answer) {
+      <Tracing answer={answer}/>
+    } else if shaping.call.notes.is_empty() {
       <p class="invitation">
         <strong>"Press a rung to blow a note."</strong>"Hold it to make it longer."
       </p>
@@ -88,6 +92,20 @@ view Pad(harmonic: Harmonic) {
   </button>
 }
 
+view Tracing(answer: game.Study) {
+  <div class="overlay tracing alp-{answer.from.name}">
+    for index, note in answer.phrase key index {
+      <div
+        class="traced"
+        style.grid-row={row_of(note)}
+        style.grid-column="{horn.total_beats(answer.phrase[..index]) + 1} / span {note.beats}"
+      >
+        {note.harmonic}
+      </div>
+    }
+  </div>
+}
+
 view Playhead() {
   percent = 100.0 * F64(game.now) / F64(horn.breath_beats * exchange.beat_ms)
 
@@ -99,7 +117,7 @@ view Bar(note: Note, start: Int, is_chosen: Bool) {
     class="bar"
     aria-label={note.spell()}
     aria-current={is_chosen}
-    style.grid-row={horn.highest - note.harmonic + 1}
+    style.grid-row={row_of(note)}
     style.grid-column="{start + 1} / span {note.beats}"
   >
     {note.harmonic}

@@ -23,7 +23,7 @@ pub fn blow(harmonic: Harmonic, held_by: Grip?) {
 // A note that nothing is holding has to end by itself.
 fn sound(harmonic: Harmonic) {
   beats: Beats = if @grip is none { 1 } else { horn.longest_note }
-  Speaker.play(:lips, score.of_notes([Note { harmonic, beats }]))
+  Speaker.play(:nearby, score.of_notes([Note { harmonic, beats }]))
 }
 
 action swell() {
@@ -51,7 +51,7 @@ pub fn let_go() {
   if @grip is none { return }
   swell.stop()
   @grip = none
-  Speaker.release(:lips)
+  Speaker.release(:nearby)
 }
 
 // A key that's let go in another window is never reported.

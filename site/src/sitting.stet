@@ -8,6 +8,10 @@ pub const calls_of_daylight = 8
 
 pub data Sitting { calls: List<Phrase> = [] }
 
+pub fn Sitting.misses(self, tonight: Evening) -> Int {
+  @calls.count(call => not tonight.is_won_by(call))
+}
+
 pub fn Sitting.latest_exchange(self, tonight: Evening) -> Exchange? {
   claim (result is none) == @calls.is_empty()
   claim if result is some(latest) { latest.call == @calls.last() and latest.tonight == tonight }

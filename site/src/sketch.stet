@@ -2,12 +2,12 @@
 import ./horn { Note }
 
 const beat_width = 10
-const rung_height = 4
+const rung_height = 5
 
 // Only the notes that begin before `until_beat` are drawn, so that an answer can appear as it's
 // heard.
 pub view Sketch(notes: [Note], until_beat: Int = horn.breath_beats) {
-  <svg class="sketch" viewBox="-3 0 126 50" aria-hidden="true">
+  <svg class="sketch" viewBox="-3 0 126 59" aria-hidden="true">
     <path d="M0 {y_of(12)}h120M0 {y_of(8)}h120M0 {y_of(4)}h120" class="rungs"/>
     for index, note in notes key index {
       start = horn.total_beats(notes[..index])

@@ -1,8 +1,8 @@
 // All of the page's sound goes through this port, so that a test can listen to it.
 import ./score { Tone }
 
-// The note under the player's finger, and a call with its answers, can sound at the same time.
-pub type Channel = lips | valley
+// What the player tries out close at hand doesn't interrupt a call and its answers.
+pub type Channel = nearby | valley
 
 pub port Speaker {
   // Replaces whatever the channel was playing, so an empty list silences it.

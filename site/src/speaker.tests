@@ -12,7 +12,7 @@ test "the horn sounds while a note is held" {
   tab = open_tab("/")
   tab.hover("Blow harmonic 7")
   tab.pointer_down()
-  expect playing_on(:lips).map(tone => tone.harmonic) == [7]
+  expect playing_on(:nearby).map(tone => tone.harmonic) == [7]
   expect Speaker.release.calls.size == 0
   tab.pointer_up()
   expect Speaker.release.calls.size == 1

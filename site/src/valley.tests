@@ -36,6 +36,7 @@ test "a peak lights when the call arrives, and the answer comes back later" {
 
 test "the peaks follow the latest call alone, even if it cuts in on another" {
   tab = open_tab("/")
+  tab.set_frame_rate(4)
   send(tab, "4 10 8")
   wait(2s)
   send(tab, "4 5 6--")

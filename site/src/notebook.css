@@ -1,0 +1,26 @@
+ul { display: grid; gap: 0.25rem; min-height: 18rem; margin: 0; padding: 0 }
+
+.entry {
+  display: grid;
+  grid-template-columns: 12.5rem minmax(0, 1fr);
+  align-items: center;
+  gap: 0.2rem 0.5rem;
+  padding: 0.2rem 0.3rem 0.2rem 0.7rem;
+  border-radius: 0.55rem;
+  background: var(--card);
+}
+
+.pleased { background: linear-gradient(90deg, #5a431f, var(--card) 45%) }
+
+.who { display: grid; grid-template-columns: auto 1fr auto; align-items: center; column-gap: 0.5rem }
+h3 { margin: 0; color: var(--voice); font-size: 1.05rem; line-height: 1.2 }
+.verdict { display: flex; align-items: center; gap: 0.15rem; color: var(--muted-foreground); font-size: 0.78rem; font-style: italic }
+.pleased .verdict { color: var(--gold); font-style: normal; font-weight: 600 }
+.about { grid-area: 2 / 1 / 3 / -1; margin: 0; color: var(--muted-foreground); font-size: 0.78rem; line-height: 1.15 }
+
+.answers { display: grid; grid-template-columns: repeat(4, minmax(0, 1fr)); gap: 0.25rem; color: var(--voice) }
+.unheard { aspect-ratio: 126 / 60; border: 1px dashed var(--border); border-radius: 0.4rem }
+
+@media (max-width: 40rem) {
+  .entry { grid-template-columns: minmax(0, 1fr); padding: 0.5rem }
+}

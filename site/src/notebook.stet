@@ -1,0 +1,82 @@
+// Each herder's verdict on the latest call, and the answers that they've given so far.
+import icons { Icon }
+import ./evening { Herder }
+import ./game
+import ./repertoire
+import ./sketch { Sketch }
+import ./horn
+
+pub view Notebook() {
+  <section class="panel">
+    <header>
+      <h2>"Their answers"</h2>
+      <p class="progress" role="status">{progress()}</p>
+    </header>
+    <ul>
+      for herder in game.tonight.herders { <Entry herder={herder}/> }
+    </ul>
+  </section>
+}
+
+fn progress() -> Text {
+  if game.so_far.calls.is_empty() {
+    return "Send any call, and they’ll answer with what they like"
+  }
+
+  if not game.is_heard_by_all { return "Your call is crossing the valley…" }
+  "{game.lit.size} of {game.tonight.herders.size} peaks lit"
+}
+
+view Entry(herder: Herder) {
+  live answers = repertoire.answers_of(herder, game.tonight)
+  live known = game.answers_heard(herder.alp)
+
+  alp = herder.alp
+
+  <li class="entry alp-{alp.name}" class.pleased={game.lit.has(alp)}>
+    <div class="who">
+      <h3>{alp.herder}</h3>
+      <Verdict herder={herder}/>
+      <p class="about">"{alp.peak}, {alp.meters.with_commas()} m away"</p>
+    </div>
+    <div class="answers">
+      for index, answer in @answers key index {
+        if index < @known {
+          <Answer
+            study={game.Study { from: alp, phrase: answer }}
+            label="{alp.herder}’s answer {index + 1}"
+          />
+        } else {
+          <div class="unheard"></div>
+        }
+      }
+    </div>
+  </li>
+}
+
+view Verdict(herder: Herder) {
+  reply = game.latest?.reply_from(herder.alp) else return
+
+  <span class="verdict">
+    if game.lit.has(herder.alp) {
+      <Icon name={icons.flame}/>"lit"
+    } else if game.now < reply.heard_at {
+      "listening…"
+    } else {
+      "unmoved"
+    }
+  </span>
+}
+
+view Answer(study: game.Study, label: Str) {
+  <button
+    class="plain tile"
+    aria-label={label}
+    aria-description={horn.spell(study.phrase)}
+    aria-current={game.studied == study}
+    data-tip="Hear it, and trace it on the ladder"
+    on.click={game.study(study)}
+  >
+    <Sketch notes={study.phrase}/>
+  </button>
+}

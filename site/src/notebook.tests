@@ -1,0 +1,53 @@
+import test_tabs { BrowserTab, css, open_tab, wait }
+import ./playing { Silence, on_ladder, send, send_and_skip }
+import ./speaker { Speaker }
+
+with test_tabs, Speaker = Silence {}
+
+fn answer_counts(tab: BrowserTab) -> List<Int> {
+  ["vreni", "ueli", "ladina"].map(name => tab.count(css(".alp-{name} .tile")))
+}
+
+test "verdicts and answers are noted only once they arrive" {
+  tab = open_tab("/")
+  expect tab.texts(css(".verdict")) == [] and answer_counts(tab) == [0, 0, 0]
+  send(tab, "4 10 8")
+  wait(3.5s)
+  expect tab.texts(css(".verdict")) == ["lit", "unmoved", "listening…"]
+  expect answer_counts(tab) == [1, 0, 0]
+  expect tab.texts(css(".progress")) == ["Your call is crossing the valley…"]
+  wait(5s)
+  expect tab.texts(css(".verdict")) == ["lit", "unmoved", "lit"]
+  expect answer_counts(tab) == [1, 1, 1]
+  expect tab.texts(css(".progress")) == ["2 of 3 peaks lit"]
+}
+
+test "each miss earns another answer, up to four" {
+  tab = open_tab("/")
+  for expected in [1, 2, 3, 4, 4] {
+    send_and_skip(tab, "4 4 4")
+    expect answer_counts(tab) == [expected, expected, expected]
+  }
+}
+
+test "an answer is sketched with its own pitches and lengths" {
+  tab = open_tab("/")
+  send_and_skip(tab, "4 4 4")
+  expect tab.texts(css(".alp-ueli .tile text")) == ["5", "6", "7", "8", "9"]
+
+  // The third note is harmonic 7. It starts after three beats, and lasts for four.
+  third = css(".alp-ueli .tile rect:nth-of-type(3)")
+  expect ["x", "y", "width"].map(name => tab.attribute(third, name)) == ["31", "36", "38"]
+}
+
+test "an answer can be heard again and traced, and the player's notes are left alone" {
+  tab = open_tab("/")
+  send_and_skip(tab, "4 4 4")
+  tab.click("Ladina’s answer 1")
+  heard = Speaker.play.calls.last() else panic("nothing was played")
+  expect heard.args.tones.map(tone => tone.harmonic) == [9, 12, 10, 6]
+  expect tab.texts(css(".traced")) == ["9", "12", "10", "6"]
+  expect on_ladder(tab) == "4, 4, 4"
+  tab.click("Clear")
+  expect tab.count(css(".traced")) == 0
+}
