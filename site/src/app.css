@@ -1,4 +1,5 @@
-main { position: relative; display: grid; grid-template: minmax(19rem, 1fr) auto / minmax(0, 1fr); min-height: 100dvh }
+/* The valley takes whatever height the ladder and the notebook leave. */
+main { position: relative; display: grid; grid-template: clamp(18rem, 100dvh - 24rem, 38vw) auto / minmax(0, 1fr) }
 
 header {
   position: absolute;
@@ -16,13 +17,13 @@ h1 span { font-style: italic; font-weight: 400 }
 .desk {
   display: grid;
   grid-template-columns: 5fr 6fr;
-  gap: 1.5rem 2rem;
+  gap: 1.1rem 2rem;
   width: min(100%, 92rem);
   margin-inline: auto;
   padding: 0.5rem var(--gutter) 1rem;
 }
 
 @media (max-width: 62rem) {
-  main { grid-template-rows: clamp(16.5rem, 45vw, 24rem) auto; align-content: start }
+  main { grid-template-rows: clamp(16.5rem, 45vw, 24rem) auto }
   .desk { grid-template-columns: minmax(0, 1fr) }
 }

@@ -3,6 +3,7 @@ import icons { Icon }
 import widgets/tooltips
 import ./call_panel { CallPanel }
 import ./notebook { Notebook }
+import ./past_calls { PastCalls }
 import ./speaker { Speaker }
 import ./synthesizer { Synthesizer }
 import ./valley { Valley }
@@ -16,7 +17,7 @@ view Page() {
       <MuteButton/>
     </header>
     <Valley/>
-    <div class="desk"><CallPanel/><Notebook/></div>
+    <div class="desk"><CallPanel/><Notebook/><PastCalls/></div>
     <tooltips.Tooltips/>
   </main>
 }

@@ -25,6 +25,13 @@ pub live is_blowing = @latest is some(latest) and @now < exchange.length_ms(late
 pub live is_heard_by_all = @latest?.is_heard_by_all(@now) else false
 pub live is_echoing = carry.running
 
+// This leaves out a call that's still crossing, so that its verdicts aren't given away early.
+pub live judged_calls: List<Phrase> = if @latest is none or @is_heard_by_all {
+  @so_far.calls
+} else {
+  @so_far.calls[..@so_far.calls.size - 1]
+}
+
 // The shadow takes five seconds to climb after each call.
 pub live dusk = {
   still_to_climb = 1.0 - F64(min(@now / 100, 50)) / 50.0
