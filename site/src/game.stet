@@ -46,6 +46,8 @@ pub fn answers_heard(from: Alp) -> Int {
   if is_on_its_way and not @tonight.is_won_by(crossing.call) { misses - 1 } else { misses }
 }
 
+pub fn take_hint(about: Alp) { @so_far.hints.push(about) }
+
 pub fn study(answer: Study) {
   @studied = answer
   Speaker.play(:nearby, score.of_notes(answer.phrase, from: answer.from))

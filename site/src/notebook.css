@@ -16,6 +16,7 @@ ul { display: grid; gap: 0.25rem; min-height: 18rem; margin: 0; padding: 0 }
 h3 { margin: 0; color: var(--voice); font-size: 1.05rem; line-height: 1.2 }
 .verdict { display: flex; align-items: center; gap: 0.15rem; color: var(--muted-foreground); font-size: 0.78rem; font-style: italic }
 .pleased .verdict { color: var(--gold); font-style: normal; font-weight: 600 }
+.hint { min-height: 0; margin: -0.3rem; padding: 0.3rem; font-size: 0.78rem }
 .about { grid-area: 2 / 1 / 3 / -1; margin: 0; color: var(--muted-foreground); font-size: 0.78rem; line-height: 1.15 }
 
 .answers { display: grid; grid-template-columns: repeat(4, minmax(0, 1fr)); gap: 0.25rem; color: var(--voice) }

@@ -1,8 +1,9 @@
 // Each herder's verdict on the latest call, and the answers that they've given so far.
 import icons { Icon }
-import ./evening { Herder }
+import ./evening { Alp, Herder }
 import ./game
 import ./repertoire
+import ./sitting { Insight }
 import ./sketch { Sketch }
 import ./horn
 
@@ -30,6 +31,7 @@ fn progress() -> Text {
 view Entry(herder: Herder) {
   live answers = repertoire.answers_of(herder, game.tonight)
   live known = game.answers_heard(herder.alp)
+  live insight = game.so_far.insight(herder.alp)
 
   alp = herder.alp
 
@@ -37,7 +39,10 @@ view Entry(herder: Herder) {
     <div class="who">
       <h3>{alp.herder}</h3>
       <Verdict herder={herder}/>
-      <p class="about">"{alp.peak}, {alp.meters.with_commas()} m away"</p>
+      if @known > 0 and @insight != :taste {
+        <HintButton alp={alp} is_first={@insight == :nothing}/>
+      }
+      <p class="about" aria-live="polite">{describe(herder, @insight)}</p>
     </div>
     <div class="answers">
       for index, answer in @answers key index {
@@ -52,6 +57,25 @@ view Entry(herder: Herder) {
       }
     </div>
   </li>
+}
+
+fn describe(herder: Herder, insight: Insight) -> Text {
+  match insight {
+    :nothing => "{herder.alp.peak}, {herder.alp.meters.with_commas()} m away"
+    :feature => "Listens to {herder.taste.feature.clue}"
+    :taste => "Wants {herder.taste.wish}"
+  }
+}
+
+// The second half of a double click is ignored, or it would give the whole taste away.
+view HintButton(alp: Alp, is_first: Bool) {
+  <button
+    class="link hint"
+    aria-label={if is_first { "Hint about {alp.herder}" } else { "Reveal {alp.herder}’s taste" }}
+    on.click={if event.click_count < 2 { game.take_hint(alp) }}
+  >
+    if is_first { "Hint" } else { "Reveal" }
+  </button>
 }
 
 view Verdict(herder: Herder) {

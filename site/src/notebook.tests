@@ -51,3 +51,21 @@ test "an answer can be heard again and traced, and the player's notes are left a
   tab.click("Clear")
   expect tab.count(css(".traced")) == 0
 }
+
+test "a first hint names the feature, and a second spells out the taste" {
+  tab = open_tab("/")
+  send_and_skip(tab, "4 4 4")
+  tab.click("Hint about Ueli")
+  expect tab.texts(css(".about"))
+    == ["Gemsstock, 250 m away", "Listens to how a call ends", "Piz Alv, 1,250 m away"]
+  tab.click("Reveal Ueli’s taste")
+  expect tab.texts(css(".alp-ueli .about")) == ["Wants a last note of 3 beats or more"]
+  expect tab.texts(css(".hint")) == ["Hint", "Hint"]
+}
+
+test "a double click doesn't give a taste away" {
+  tab = open_tab("/")
+  send_and_skip(tab, "4 4 4")
+  tab.double_click("Hint about Ueli")
+  expect tab.texts(css(".alp-ueli .about")) == ["Listens to how a call ends"]
+}

@@ -1,12 +1,23 @@
 // What the player has done on one evening. Everything else is worked out from this.
-import ./evening { Evening }
+import ./evening { Alp, Evening }
 import ./exchange { Exchange }
 import ./horn { Phrase }
 
 // Each call takes some of the daylight, though play goes on after dark.
 pub const calls_of_daylight = 8
 
-pub data Sitting { calls: List<Phrase> = [] }
+// A herder is listed once for each hint that was taken about them.
+pub data Sitting { calls: List<Phrase> = [], hints: List<Alp> = [] }
+
+pub type Insight = nothing | feature | taste
+
+pub fn Sitting.insight(self, about: Alp) -> Insight {
+  match @hints.count(alp => alp == about) {
+    0 => :nothing
+    1 => :feature
+    else => :taste
+  }
+}
 
 pub fn Sitting.misses(self, tonight: Evening) -> Int {
   @calls.count(call => not tonight.is_won_by(call))
