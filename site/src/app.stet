@@ -2,6 +2,8 @@
 import icons { Icon }
 import widgets/tooltips
 import ./call_panel { CallPanel }
+import ./game
+import ./harmony { Outcome }
 import ./notebook { Notebook }
 import ./past_calls { PastCalls }
 import ./speaker { Speaker }
@@ -17,7 +19,12 @@ view Page() {
       <MuteButton/>
     </header>
     <Valley/>
-    <div class="desk"><CallPanel/><Notebook/><PastCalls/></div>
+    <div class="desk">
+      if game.triumph is some(triumph) { <Outcome triumph={triumph}/> }
+      <CallPanel/>
+      <Notebook/>
+      <PastCalls/>
+    </div>
     <tooltips.Tooltips/>
   </main>
 }

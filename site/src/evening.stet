@@ -2,7 +2,7 @@
 // phrase meets, so there's always a call that pleases everyone.
 import random { Rng }
 import ./composer { compose }
-import ./horn { Phrase }
+import ./horn { Harmonic, Phrase }
 import ./taste { Taste }
 
 pub const summer_evenings = 100
@@ -10,12 +10,12 @@ pub const summer_evenings = 100
 pub type EveningNumber = Int where 1 <= it <= summer_evenings
 
 // The herders' pastures, nearest first.
-pub table Alp | herder: Str | peak: Str   | meters: Int {
-  vreni       | "Vreni"     | "Gemsstock" | 250
-  ueli        | "Ueli"      | "Rothorn"   | 750
-  ladina      | "Ladina"    | "Piz Alv"   | 1250
-  sepp        | "Sepp"      | "Wildgrat"  | 1750
-  odile       | "Odile"     | "Dent d’Or" | 2250
+pub table Alp | herder: Str | peak: Str   | meters: Int | chord_note: Harmonic {
+  vreni       | "Vreni"     | "Gemsstock" | 250         | 5
+  ueli        | "Ueli"      | "Rothorn"   | 750         | 6
+  ladina      | "Ladina"    | "Piz Alv"   | 1250        | 8
+  sepp        | "Sepp"      | "Wildgrat"  | 1750        | 10
+  odile       | "Odile"     | "Dent d’Or" | 2250        | 12
 }
 
 pub data Herder { key alp: Alp, taste: Taste }

@@ -6,6 +6,7 @@ import ./repertoire
 
 // Times are in milliseconds, from the first note of the call.
 pub const beat_ms = 360
+const chord_ms = 4000
 
 const sound_meters_a_second = 343
 
@@ -89,7 +90,12 @@ pub fn Exchange.reply_from(self, alp: Alp) -> Reply? {
   @replies.first_where(reply => reply.alp == alp)
 }
 
+// A winning call is followed by a chord, which is held for a while after the last answer.
 pub fn Exchange.ends_at(self) -> Int {
+  @answers_end_at() + (if @tonight.is_won_by(@call) { chord_ms } else { 0 })
+}
+
+fn Exchange.answers_end_at(self) -> Int {
   @replies.map(reply => reply.ends_at()).max() else panic("an evening has herders")
 }
 

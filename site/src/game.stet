@@ -23,6 +23,7 @@ pub var studied: Study? = none
 pub live lit: List<Alp> = @latest?.lit_alps(@now) else []
 pub live is_blowing = @latest is some(latest) and @now < exchange.length_ms(latest.call)
 pub live is_heard_by_all = @latest?.is_heard_by_all(@now) else false
+pub live is_harmony = @latest?.is_harmony(@now) else false
 pub live is_echoing = carry.running
 
 // This leaves out a call that's still crossing, so that its verdicts aren't given away early.
@@ -31,6 +32,8 @@ pub live judged_calls: List<Phrase> = if @latest is none or @is_heard_by_all {
 } else {
   @so_far.calls[..@so_far.calls.size - 1]
 }
+
+pub live triumph = Sitting { ..@so_far, calls: @judged_calls }.triumph(@tonight)
 
 // The shadow takes five seconds to climb after each call.
 pub live dusk = {
@@ -52,6 +55,8 @@ pub fn study(answer: Study) {
   @studied = answer
   Speaker.play(:nearby, score.of_notes(answer.phrase, from: answer.from))
 }
+
+pub fn play_hidden_phrase() { Speaker.play(:nearby, score.of_notes(@tonight.hidden)) }
 
 pub fn stop_studying() {
   @studied = none

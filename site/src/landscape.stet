@@ -8,7 +8,8 @@ const far_forest = terrain.forest(seed: 1, top: 432.0)
 const near_forest = terrain.forest(seed: 4, top: 452.0)
 const stars = terrain.stars()
 
-pub view Landscape(range: [Mountain], lit: [Alp], dusk: F64) {
+// The children are drawn in the sky, behind the mountains.
+pub view Landscape(range: [Mountain], lit: [Alp], dusk: F64, children: view()) {
   <div class="sky"></div>
   <svg class="night" style.opacity={dusk} aria-hidden="true">
     for i, star in stars key i {
@@ -16,6 +17,7 @@ pub view Landscape(range: [Mountain], lit: [Alp], dusk: F64) {
     }
   </svg>
   <div class="moon" style.top="{44.0 - 20.0 * dusk}%"></div>
+  children()
   <svg
     class="land"
     viewBox="0 0 {terrain.width} {terrain.height}"

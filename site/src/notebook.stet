@@ -31,7 +31,7 @@ fn progress() -> Text {
 view Entry(herder: Herder) {
   live answers = repertoire.answers_of(herder, game.tonight)
   live known = game.answers_heard(herder.alp)
-  live insight = game.so_far.insight(herder.alp)
+  live insight = if game.triumph is none { game.so_far.insight(herder.alp) } else { Insight.taste }
 
   alp = herder.alp
 

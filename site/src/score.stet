@@ -24,5 +24,18 @@ pub fn of_exchange(crossing: Exchange) -> List<Tone> {
     tones += of_notes(reply.answer, from: reply.alp, starts_at: reply.answered_at)
   }
 
+  if crossing.tonight.is_won_by(crossing.call) { tones += closing_chord(crossing) }
   tones
+}
+
+// The player's horn holds the root, and each herder joins in on finishing their answer.
+fn closing_chord(crossing: Exchange) -> List<Tone> {
+  end = crossing.ends_at()
+  root = held(horn.lowest, none, crossing.replies[0].ends_at(), end)
+  [root]
+    + crossing.replies.map(reply => held(reply.alp.chord_note, reply.alp, reply.ends_at(), end))
+}
+
+fn held(harmonic: Harmonic, from: Alp?, starts_at: Int, end: Int) -> Tone {
+  Tone { harmonic, starts_at, length: end - starts_at, from }
 }

@@ -19,6 +19,18 @@ pub fn Sitting.insight(self, about: Alp) -> Insight {
   }
 }
 
+pub data Triumph { calls: Int, hints: Int }
+
+pub fn Triumph.is_by_daylight(self) -> Bool { @calls < calls_of_daylight }
+
+// What it took to light the range for the first time.
+pub fn Sitting.triumph(self, tonight: Evening) -> Triumph? {
+  claim (result is not none) == any call in @calls { tonight.is_won_by(call) }
+
+  first_win = try @calls.find_where(call => tonight.is_won_by(call))
+  Triumph { calls: first_win + 1, hints: @hints.size }
+}
+
 pub fn Sitting.misses(self, tonight: Evening) -> Int {
   @calls.count(call => not tonight.is_won_by(call))
 }

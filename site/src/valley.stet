@@ -3,6 +3,7 @@ import icons { Icon }
 import ./exchange { Reply }
 import ./figures { Blower, Meadow }
 import ./game
+import ./harmony { StandingWaves }
 import ./landscape { Landscape }
 import ./shaping
 import ./sketch { Sketch }
@@ -12,7 +13,9 @@ live range = terrain.range_of(game.tonight)
 
 pub view Valley() {
   <section class="valley" aria-label="The valley">
-    <Landscape range={@range} lit={game.lit} dusk={game.dusk}/>
+    <Landscape range={@range} lit={game.lit} dusk={game.dusk}>
+      if game.is_harmony { <StandingWaves/> }
+    </Landscape>
     for mountain in @range {
       if game.lit.has(mountain.alp) { <Beacon summit={mountain.summit}/> }
       <Pasture mountain={mountain}/>
@@ -39,6 +42,8 @@ view Beacon(summit: Point) {
 view Pasture(mountain: Mountain) {
   live reply: Reply? = game.latest?.reply_from(mountain.alp)
   live is_answering = @reply is some(reply) and reply.answered_at <= game.now < reply.ends_at()
+  live is_in_chord =
+    game.is_echoing and game.is_harmony and @reply is some(reply) and reply.ends_at() <= game.now
 
   (alp, spot) = (mountain.alp, mountain.pasture)
 
@@ -46,7 +51,7 @@ view Pasture(mountain: Mountain) {
     <svg viewBox="-195 -115 220 115" style.width="{100 - 8 * Int(alp)}%" aria-hidden="true">
       <g transform="scale(-1 1)">
         <Blower/>
-        if @is_answering { <Rings/> }
+        if @is_answering or @is_in_chord { <Rings/> }
       </g>
     </svg>
     <span>{alp.herder}</span>
