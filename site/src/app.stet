@@ -1,6 +1,7 @@
 // Alphorn Across the Valley: find the one call that pleases every herder.
 import icons { Icon }
 import widgets/tooltips
+import ./calendar { EveningPicker }
 import ./call_panel { CallPanel }
 import ./game
 import ./harmony { Outcome }
@@ -16,6 +17,7 @@ view Page() {
   <main class="dark">
     <header>
       <h1>"Alphorn " <span>"Across the Valley"</span></h1>
+      <EveningPicker/>
       <MuteButton/>
     </header>
     <Valley/>

@@ -1,20 +1,33 @@
 // The state of the evening, and the clock that carries a call across the valley.
-import ./evening { Alp, Evening }
+import router
+import storage
+import ./diary { Diary }
+import ./draft { Draft }
+import ./evening { Alp, Evening, EveningNumber }
 import ./horn { Phrase }
 import ./score
 import ./sitting { Sitting }
 import ./speaker { Speaker }
 import ./exchange
+import ./shaping
 
 // By this time, the last answer to any call has died away.
 const long_after = 60_000
 
-pub live tonight = Evening(1)
-pub var so_far = Sitting {}
+live slot = storage.slot("alphorn", Diary {}, on.outside_change: drop_overtaken_call())
+pub live saved = @slot.value
+
+// This is read once, so that play in another tab can't change which evening this one shows.
+var opening_number = @saved.last_played
+live number = number_in_address() else @opening_number
+
+pub live tonight = Evening(@number)
+pub live so_far = @saved.sitting(@number)
 pub live latest = @so_far.latest_exchange(@tonight)
 
 // This counts milliseconds since the latest call began.
 pub var now = long_after
+var calls_when_sent = 0
 
 // An answer that the player has picked out, which is traced on the ladder.
 pub data Study { from: Alp, phrase: Phrase }
@@ -41,6 +54,23 @@ pub live dusk = {
   min((F64(@so_far.calls.size) - still_to_climb) / F64(sitting.calls_of_daylight), 1.0)
 }
 
+fn number_in_address() -> EveningNumber? { EveningNumber.of(try router.query("evening")?.to_int()) }
+
+pub fn go_to(other: EveningNumber) { router.push("?evening={other}") }
+
+task begin_evening {
+  restart on @number
+
+  settle()
+  stop_studying()
+  shaping.start_from(@so_far.calls.last().map(call => Draft.from_phrase(call)) else Draft())
+}
+
+// If another tab has called on this evening, the call that's sounding here is no longer the latest.
+fn drop_overtaken_call() {
+  if @so_far.calls.size != @calls_when_sent { settle() }
+}
+
 // Every miss earns an answer, but the latest may still be on its way.
 pub fn answers_heard(from: Alp) -> Int {
   crossing = @latest else return 0
@@ -49,7 +79,10 @@ pub fn answers_heard(from: Alp) -> Int {
   if is_on_its_way and not @tonight.is_won_by(crossing.call) { misses - 1 } else { misses }
 }
 
-pub fn take_hint(about: Alp) { @so_far.hints.push(about) }
+pub fn take_hint(about: Alp) {
+  tonight_number = @number
+  @slot.change(it => it.add_hint(tonight_number, about))
+}
 
 pub fn study(answer: Study) {
   @studied = answer
@@ -66,7 +99,9 @@ pub fn stop_studying() {
 pub fn send(call: Phrase) {
   // Pressing twice shouldn't spend two calls' worth of daylight.
   if @is_blowing and @so_far.calls.last() == call { return }
-  @so_far.calls.push(call)
+  tonight_number = @number
+  @slot.change(it => it.add_call(tonight_number, call))
+  @calls_when_sent = @so_far.calls.size
   stop_studying()
   carry()
 }

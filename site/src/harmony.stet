@@ -3,6 +3,7 @@ import math { pi }
 import ./game
 import ./sitting { Triumph }
 import ./sketch { Sketch }
+import ./evening
 
 // Each herder's note of the closing chord, drawn across the sky as the standing wave that it is.
 pub view StandingWaves() {
@@ -40,6 +41,12 @@ pub view Outcome(triumph: Triumph) {
     >
       <Sketch notes={game.tonight.hidden}/>
       <small>"The hidden phrase"</small>
+    </button>
+    <button
+      class="primary"
+      on.click={game.go_to(game.tonight.number % evening.summer_evenings + 1)}
+    >
+      "Next evening"
     </button>
   </section>
 }
