@@ -5,16 +5,18 @@ import ./calendar { EveningPicker }
 import ./call_panel { CallPanel }
 import ./game
 import ./harmony { Outcome }
+import ./keyboard
 import ./notebook { Notebook }
 import ./past_calls { PastCalls }
 import ./speaker { Speaker }
 import ./synthesizer { Synthesizer }
 import ./valley { Valley }
+import ./shaping
 
 with Speaker = Synthesizer {}
 
 view Page() {
-  <main class="dark">
+  <main on.keydown={keyboard.blow_by_key(event)} on.keyup={shaping.release(:key(event.code))}>
     <header>
       <h1>"Alphorn " <span>"Across the Valley"</span></h1>
       <EveningPicker/>

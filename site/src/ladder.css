@@ -24,6 +24,7 @@
   font-size: 0.85rem;
 }
 
+.letter { font-size: 0.7rem; opacity: 0.7 }
 .pad:hover { background: #3b4781 }
 .pad.held { background: var(--gold); color: #33200a }
 
@@ -79,4 +80,5 @@
 
 @media (pointer: coarse) {
   #ladder { height: 18rem }
+  .letter { display: none }
 }

@@ -4,6 +4,7 @@ import ./horn { Harmonic, Note }
 import ./shaping
 import ./game
 import ./exchange
+import ./keyboard
 
 const rungs = horn.highest - horn.lowest + 1
 
@@ -50,6 +51,7 @@ pub view Ladder() {
     tabindex="0"
     on.pointerup={shaping.release(:pointer(event.id))}
     on.pointercancel={shaping.release(:pointer(event.id))}
+    on.keydown={keyboard.run_command(event)}
     on.contextmenu.prevent={}
   >
     <div class="pads">
@@ -86,9 +88,16 @@ view Pad(harmonic: Harmonic) {
     aria-label="Blow harmonic {harmonic}"
     on.pointerdown={if event.button == 0 { shaping.blow(harmonic, :pointer(event.id)) }}
     on.pointermove={}
-    on.click={if event.click_count == 0 { shaping.blow(harmonic, held_by: none) }}
+    on.click={
+      if event.click_count == 0 {
+        shaping.blow(harmonic, held_by: none)
+      } else {
+        Window.focus("ladder")
+      }
+    }
   >
     <b>{harmonic}</b>
+    <span class="letter">{keyboard.letter_for(harmonic)}</span>
   </button>
 }
 

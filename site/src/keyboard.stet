@@ -1,0 +1,56 @@
+// Playing by keys. The home row is the horn, and the other commands work while the ladder has the
+// focus, so that they don't take the arrows and Enter from the rest of the page.
+import widgets/shortcuts { Command }
+import ./call_panel
+import ./horn { Harmonic }
+import ./shaping
+
+// These are places on the keyboard, so they stay in a row whatever its layout.
+const home_row = ["A", "S", "D", "F", "G", "H", "J", "K", "L"]
+
+pub type Order = send | earlier | later | higher | lower | longer | shorter | remove | clear
+
+pub const commands: List<Command<Order>> = [
+  Command { id: :send, label: "Send the call", keys: "enter" },
+  Command { id: :earlier, label: "Choose the note before", keys: "left" },
+  Command { id: :later, label: "Choose the note after", keys: "right" },
+  Command { id: :higher, label: "Raise it", keys: "up" },
+  Command { id: :lower, label: "Lower it", keys: "down" },
+  Command { id: :longer, label: "Lengthen it", keys: "shift+right" },
+  Command { id: :shorter, label: "Shorten it", keys: "shift+left" },
+  Command { id: :remove, label: "Remove it", keys: "backspace" },
+  Command { id: :clear, label: "Clear the ladder", keys: "shift+backspace" },
+]
+
+var listener = shortcuts.Listener()
+
+pub fn letter_for(harmonic: Harmonic) -> Text { home_row[harmonic - horn.lowest] }
+
+pub fn blow_by_key(event: KeyEvent) {
+  if event.repeat or event.ctrl or event.meta or event.alt { return }
+  rung = home_row.find_where(letter => event.code == "Key{letter}") else return
+  event.prevent_default()
+  shaping.blow(horn.lowest + rung, :key(event.code))
+  Window.focus("ladder")
+}
+
+pub fn run_command(event: KeyEvent) {
+  // Enter on one of the ladder's pads belongs to that pad.
+  if event.key == "Enter" and not event.target_is_self { return }
+  if @listener.press(event, commands) is some(order) { obey(order) }
+}
+
+fn obey(order: Order) {
+  note = shaping.call.chosen() else return
+  match order {
+    :send => call_panel.send()
+    :earlier => shaping.choose(shaping.call.cursor - 1)
+    :later => shaping.choose(shaping.call.cursor + 1)
+    :higher => shaping.retune(min(note.harmonic + 1, horn.highest))
+    :lower => shaping.retune(max(note.harmonic - 1, horn.lowest))
+    :longer => shaping.resize(note.beats + 1)
+    :shorter => shaping.resize(note.beats - 1)
+    :remove => shaping.remove_note()
+    :clear => call_panel.clear()
+  }
+}

@@ -1,0 +1,56 @@
+import test_tabs { open_tab, wait }
+import ./playing { Silence, blow, lit_peaks, on_ladder }
+import ./speaker { Speaker }
+
+with test_tabs, Speaker = Silence {}
+
+test "an evening can be won from the keyboard alone" {
+  tab = open_tab("/")
+  for key in "a l g s backspace shift+right shift+right left up down down".words() {
+    tab.press(key)
+  }
+
+  expect on_ladder(tab) == "4, 10, 8 for 3 beats"
+  tab.press("enter")
+  wait(6s)
+  expect lit_peaks(tab) == [:vreni, :ueli, :ladina]
+  for key in "right shift+left up".words() { tab.press(key) }
+  expect on_ladder(tab) == "4, 10, 9 for 2 beats"
+  tab.press("shift+backspace")
+  expect on_ladder(tab) == ""
+}
+
+test "when keys overlap, the later one takes over, and a key's repeats add nothing" {
+  tab = open_tab("/")
+  tab.key_down("a")
+  wait(400ms)
+  tab.key_repeat("a")
+  tab.key_down("d")
+  tab.key_up("a")
+  wait(800ms)
+  tab.key_up("d")
+  wait(2s)
+  expect on_ladder(tab) == "4 for 2 beats, 6 for 3 beats"
+}
+
+test "removing a note while it's held doesn't lengthen the one before" {
+  tab = open_tab("/")
+  tab.press("a")
+  tab.key_down("s")
+  tab.press("backspace")
+  wait(2s)
+  expect on_ladder(tab) == "4"
+}
+
+test "Enter sends a call whose notes were clicked" {
+  tab = open_tab("/")
+  blow(tab, "4 5 6")
+  tab.press("enter")
+  expect on_ladder(tab) == "4, 5, 6" and tab.is_visible("Skip ahead")
+}
+
+test "the browser's own shortcuts blow no notes" {
+  tab = open_tab("/")
+  tab.press("ctrl+s")
+  expect on_ladder(tab) == ""
+}
