@@ -8,6 +8,7 @@
   --card: #181f3c;
   --popover: #1b2344;
   --muted-foreground: #a9b1d3;
+  --secondary: #2b3563;
   --accent: #2b3563;
   --border: #2d3763;
   --gold: #ffd166;

@@ -7,14 +7,17 @@ header {
   z-index: 2;
   display: flex;
   align-items: center;
-  gap: 0.5rem;
+  gap: 0.15rem;
+  --muted-foreground: var(--foreground);
   padding: 0.7rem var(--gutter);
 }
 
 h1 { margin: 0 auto 0 0; font-size: 1.6rem; font-weight: 600; line-height: 1 }
 h1 span { font-style: italic; font-weight: 400 }
+.aim { position: absolute; top: calc(100% - 0.6rem); max-width: 21rem; margin: 0; font-size: 0.92rem; line-height: 1.3; text-shadow: 0 1px 6px #1c1a4e }
 
 .desk {
+  position: relative;
   display: grid;
   grid-template-columns: 5fr 6fr;
   gap: 1.1rem 2rem;
@@ -26,4 +29,10 @@ h1 span { font-style: italic; font-weight: 400 }
 @media (max-width: 62rem) {
   main { grid-template-rows: clamp(16.5rem, 45vw, 24rem) auto }
   .desk { grid-template-columns: minmax(0, 1fr) }
+}
+
+@media (max-width: 40rem) {
+  h1 { font-size: 1.3rem }
+  h1 span { display: block; font-size: 0.95rem }
+  .aim { font-size: 0.82rem }
 }

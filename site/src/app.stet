@@ -5,6 +5,7 @@ import ./calendar { EveningPicker }
 import ./call_panel { CallPanel }
 import ./game
 import ./harmony { Outcome }
+import ./help { HelpButton }
 import ./keyboard
 import ./notebook { Notebook }
 import ./past_calls { PastCalls }
@@ -21,6 +22,12 @@ view Page() {
       <h1>"Alphorn " <span>"Across the Valley"</span></h1>
       <EveningPicker/>
       <MuteButton/>
+      <HelpButton/>
+      if game.so_far.calls.is_empty() {
+        <p class="aim">
+          "Each herder is listening for something different. Find one call that lights every peak."
+        </p>
+      }
     </header>
     <Valley/>
     <div class="desk">
@@ -41,7 +48,13 @@ view MuteButton() {
     Speaker.set_muted(@is_muted)
   }
 
-  <button class="ghost icon" aria-label="Mute" aria-pressed={@is_muted} on.click={toggle()}>
+  <button
+    class="ghost icon"
+    aria-label="Mute"
+    data-tip="Mute"
+    aria-pressed={@is_muted}
+    on.click={toggle()}
+  >
     <Icon name={if @is_muted { icons.volume_x } else { icons.volume_2 }}/>
   </button>
 }
