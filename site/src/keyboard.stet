@@ -35,8 +35,9 @@ pub fn blow_by_key(event: KeyEvent) {
 }
 
 pub fn run_command(event: KeyEvent) {
-  // Enter on one of the ladder's pads belongs to that pad.
-  if event.key == "Enter" and not event.target_is_self { return }
+  // Enter on one of the ladder's pads belongs to that pad, and one that's held down mustn't go on
+  // spending calls.
+  if event.key == "Enter" and (event.repeat or not event.target_is_self) { return }
   if @listener.press(event, commands) is some(order) { obey(order) }
 }
 

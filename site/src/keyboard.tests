@@ -54,3 +54,13 @@ test "the browser's own shortcuts blow no notes" {
   tab.press("ctrl+s")
   expect on_ladder(tab) == ""
 }
+
+test "holding Enter down sends just one call" {
+  tab = open_tab("/")
+  blow(tab, "4 5 6")
+  tab.key_down("enter")
+  wait(2s)
+  tab.key_repeat("enter")
+  wait(6s)
+  expect tab.is_visible("Take up call 1") and not tab.is_visible("Take up call 2")
+}
