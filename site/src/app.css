@@ -1,5 +1,5 @@
 /* The valley takes whatever height the ladder and the notebook leave. */
-main { position: relative; display: grid; grid-template: clamp(18rem, 100dvh - 24rem, 38vw) auto / minmax(0, 1fr) }
+main { position: relative; display: grid; grid-template: clamp(18rem, 100dvh - clamp(23rem, 29vw, 28rem), 38vw) auto / minmax(0, 1fr) }
 
 header {
   position: absolute;
@@ -14,7 +14,7 @@ header {
 
 h1 { margin: 0 auto 0 0; font-size: 1.6rem; font-weight: 600; line-height: 1 }
 h1 span { font-style: italic; font-weight: 400 }
-.aim { position: absolute; top: calc(100% - 0.6rem); max-width: 21rem; margin: 0; font-size: 0.92rem; line-height: 1.3; text-shadow: 0 1px 6px #1c1a4e }
+.aim { flex: 1; margin: 0 1rem 0 1.5rem; font-size: 0.92rem; line-height: 1.25; opacity: 0.9 }
 
 .desk {
   position: relative;
@@ -31,8 +31,10 @@ h1 span { font-style: italic; font-weight: 400 }
   .desk { grid-template-columns: minmax(0, 1fr) }
 }
 
-@media (max-width: 40rem) {
+@media (max-width: 48rem) {
+  main { grid-template-rows: auto max(13.5rem, 42vw) auto }
+  header { position: static; flex-wrap: wrap; padding-block: 0.5rem }
   h1 { font-size: 1.3rem }
   h1 span { display: block; font-size: 0.95rem }
-  .aim { font-size: 0.82rem }
+  .aim { order: 1; flex-basis: 100%; margin: 0.3rem 0 0; font-size: 0.82rem }
 }

@@ -20,14 +20,12 @@ view Page() {
   <main on.keydown={keyboard.blow_by_key(event)} on.keyup={shaping.release(:key(event.code))}>
     <header>
       <h1>"Alphorn " <span>"Across the Valley"</span></h1>
+      <p class="aim">
+        "Each herder is listening for something different. Find one call that lights every peak."
+      </p>
       <EveningPicker/>
       <MuteButton/>
       <HelpButton/>
-      if game.so_far.calls.is_empty() {
-        <p class="aim">
-          "Each herder is listening for something different. Find one call that lights every peak."
-        </p>
-      }
     </header>
     <Valley/>
     <div class="desk">

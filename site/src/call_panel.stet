@@ -16,8 +16,13 @@ pub view CallPanel() {
     </header>
     <Ladder/>
     <div class="row">
-      <button class="ghost" disabled={is_empty} on.click={shaping.remove_note()}>
-        <Icon name={icons.delete}/>"Remove note"
+      <button
+        class="ghost"
+        aria-label="Remove note"
+        disabled={is_empty}
+        on.click={shaping.remove_note()}
+      >
+        <Icon name={icons.delete}/><span class="wide-only">"Remove note"</span>
       </button>
       <button class="ghost" disabled={is_empty and game.studied is none} on.click={clear()}>
         "Clear"

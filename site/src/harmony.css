@@ -4,8 +4,6 @@
   stroke: var(--voice);
   stroke-width: 2;
   vector-effect: non-scaling-stroke;
-  fill: var(--voice);
-  fill-opacity: 0.13;
   opacity: 0.8;
   animation: vibrate ease-in-out infinite alternate;
 }

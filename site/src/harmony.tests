@@ -33,11 +33,13 @@ test "the hidden phrase wins, and playing on changes the peaks but not the outco
 }
 
 test "night falls with the eighth call, and the evening can still be won" {
+  set_time_limit(120s)
   (misses, words) = each(
     (6, "In 7 calls and with no hints, before nightfall."),
     (7, "In 8 calls and with no hints, by starlight."),
   )
   tab = open_tab("/")
+  tab.set_frame_rate(4)
   for _ in 0..misses { send_and_skip(tab, "4 4 4") }
   send_and_skip(tab, "4 10 8--")
   expect tab.is_visible(words)

@@ -16,7 +16,7 @@ pub view Landscape(range: [Mountain], lit: [Alp], dusk: F64, children: view()) {
       <circle cx="{star.left()}%" cy="{star.top()}%" r={0.5 + F64(i % 4) / 4.0}/>
     }
   </svg>
-  <div class="moon" style.top="{44.0 - 20.0 * dusk}%"></div>
+  <div class="moon" style.top="{44.0 - 26.0 * dusk}%"></div>
   children()
   <svg
     class="land"
@@ -26,9 +26,9 @@ pub view Landscape(range: [Mountain], lit: [Alp], dusk: F64, children: view()) {
   >
     <Paints dusk={dusk}/>
     <g id="range">
-      <path d={far_ridge} fill="#565a92"/>
+      <path d={far_ridge} fill="hsl(236 28% {45.0 - 17.0 * dusk}%)"/>
       <path d={far_ridge} fill="url(#alpenglow)" opacity="0.7"/>
-      <path d={near_ridge} fill="#484c82"/>
+      <path d={near_ridge} fill="hsl(236 30% {40.0 - 17.0 * dusk}%)"/>
       <path d={near_ridge} fill="url(#alpenglow)" opacity="0.45"/>
       for mountain in range.reversed() {
         <Peak mountain={mountain} is_lit={lit.has(mountain.alp)}/>

@@ -17,9 +17,20 @@ pub view Sketch(notes: [Note], until_beat: Int = horn.breath_beats) {
         <path d="M{x - 2} {y_of(notes[index - 1].harmonic)}L{x + 2} {y}" class="slur"/>
       }
       <rect x={x + 1} y={y - 2} width={width - 2} height="4" rx="2"/>
-      <text x={x + width / 2} y={y - 4}>{note.harmonic}</text>
+      <text x={x + width / 2} y={if is_crowded(notes, index) { y + 11 } else { y - 4 }}>
+        {note.harmonic}
+      </text>
     }
   </svg>
+}
+
+// Two-digit numbers over a run of short notes would touch, so every other one goes underneath.
+fn is_crowded(notes: [Note], index: Int) -> Bool {
+  note = notes[index]
+  if index % 2 == 0 or note.beats > 1 or note.harmonic < 10 { return false }
+  [index - 1, index + 1].any(
+    i => notes.get(i) is some(neighbor) and (neighbor.harmonic - note.harmonic).abs() <= 1
+  )
 }
 
 fn y_of(harmonic: Int) -> Int { 13 + (horn.highest - harmonic) * rung_height }

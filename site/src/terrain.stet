@@ -106,7 +106,7 @@ pub fn forest(seed: Int, top: F64) -> Text {
 
 pub fn stars() -> List<Point> {
   var rng = random.new(0)
-  List.filled_by(90, _ => Point { x: width * rng.float(), y: 260.0 * rng.float() })
+  List.filled_by(90, _ => Point { x: width * rng.float(), y: 60.0 + 200.0 * rng.float() })
 }
 
 // Figures are laid over the landscape by percentages, so that they don't stretch when it does.

@@ -16,7 +16,7 @@
 .bubble {
   position: absolute;
   bottom: calc(100% + 0.6rem);
-  width: clamp(4.6rem, 11cqw, 12rem);
+  width: clamp(4.6rem, min(11cqw, 34cqh), 12rem);
   padding: 0.25rem;
   border: 1px solid;
   border-radius: 0.7rem;

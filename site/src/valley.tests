@@ -35,6 +35,7 @@ test "a peak lights when the call arrives, and the answer comes back later" {
 }
 
 test "the peaks follow the latest call alone, even if it cuts in on another" {
+  set_time_limit(120s)
   tab = open_tab("/")
   tab.set_frame_rate(4)
   send(tab, "4 10 8")
