@@ -1,4 +1,5 @@
 import test_tabs { css, open_blank_tab, open_tab, wait }
+import ./evening { Evening }
 import ./playing { Silence, lit_peaks, on_ladder, send, send_and_skip }
 import ./speaker { Speaker }
 
@@ -64,4 +65,12 @@ test "the game can be played when nothing can be saved" {
   send_and_skip(tab, "4 4 4")
   send_and_skip(tab, "4 10 8")
   expect tab.texts(css(".admirers")) == ["No peak lit", "Vreni Ladina"]
+}
+
+test "after the last evening, the summer begins again" {
+  tab = open_tab("/?evening=100")
+  hidden = Evening(100).hidden.map(note => "{note.harmonic}{"-".repeat(note.beats - 1)}")
+  send_and_skip(tab, hidden.join(" "))
+  tab.click("Next evening")
+  expect tab.is_visible("Evening 1")
 }

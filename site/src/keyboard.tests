@@ -64,3 +64,12 @@ test "holding Enter down sends just one call" {
   wait(6s)
   expect tab.is_visible("Take up call 1") and not tab.is_visible("Take up call 2")
 }
+
+test "a held note is let go on leaving the tab" {
+  tab = open_tab("/")
+  tab.key_down("a")
+  tab.hide()
+  wait(2s)
+  tab.show()
+  expect on_ladder(tab) == "4"
+}

@@ -69,3 +69,19 @@ test "a double click doesn't give a taste away" {
   tab.double_click("Hint about Ueli")
   expect tab.texts(css(".alp-ueli .about")) == ["Listens to how a call ends"]
 }
+
+test "a traced note is drawn on its own rung and beats" {
+  tab = open_tab("/")
+  send_and_skip(tab, "4 4 4")
+  tab.click("Ladina’s answer 1")
+  expect tab.attribute(css(".traced", text: "10"), "style") == "grid-area: 3 / 9 / auto / span 3;"
+}
+
+test "a winning call neither adds an answer nor hides one" {
+  tab = open_tab("/")
+  send_and_skip(tab, "4 4 4")
+  send(tab, "4 10 8--")
+  expect answer_counts(tab) == [1, 1, 1]
+  tab.click("Skip ahead")
+  expect answer_counts(tab) == [1, 1, 1]
+}

@@ -1,5 +1,5 @@
 import test_tabs { open_tab }
-import ./playing { Silence, send }
+import ./playing { Silence, send, send_and_skip }
 
 with test_tabs, Speaker = Silence {}
 
@@ -39,4 +39,18 @@ test "the sound can be turned off and on" {
   tab.click("Mute")
   tab.click("Mute")
   expect Speaker.set_muted.calls.map(call => call.args.is_muted) == [true, false]
+}
+
+test "a retuned note is heard at its new pitch" {
+  tab = open_tab("/")
+  tab.press("a")
+  tab.press("up")
+  expect playing_on(:nearby) == [Tone { harmonic: 5, starts_at: 0, length: 360 }]
+}
+
+test "the hidden phrase can be heard once the evening is won" {
+  tab = open_tab("/")
+  send_and_skip(tab, "4 10 8--")
+  tab.click("Hear the hidden phrase")
+  expect playing_on(:nearby).map(tone => tone.harmonic) == [5, 12, 10, 6]
 }

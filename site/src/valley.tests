@@ -54,3 +54,20 @@ test "the shadow climbs the peaks with each call, and a double click is one call
   wait(6s)
   expect shadow_line(tab) == 332.5
 }
+
+// Reads the number from a style such as "left: 40%".
+fn percent(tab: BrowserTab, selector: Str) -> F64 {
+  style = tab.attribute(css(selector), "style") else panic("{selector} has no style")
+  style.cut('%').0.cut(':').1?.trim().to_float() else panic("{style} has no percentage")
+}
+
+test "the playhead keeps time, and the wavefront passes a herder as they hear the call" {
+  tab = open_tab("/")
+  send(tab, "4- 5- 6-")
+  wait(1080ms)
+  expect (percent(tab, ".playhead") - 25.0).abs() < 1.0
+
+  // The call ends 1,080 ms later, and takes 2,186 ms to reach Ueli.
+  wait(3266ms)
+  expect (percent(tab, ".wavefront") - percent(tab, ".pasture.alp-ueli")).abs() < 1.0
+}
