@@ -9,10 +9,10 @@ import ./help { HelpButton }
 import ./keyboard
 import ./notebook { Notebook }
 import ./past_calls { PastCalls }
+import ./shaping
 import ./speaker { Speaker }
 import ./synthesizer { Synthesizer }
 import ./valley { Valley }
-import ./shaping
 
 with Speaker = Synthesizer {}
 

@@ -1,10 +1,10 @@
 // Where the player shapes a call and sends it.
 import icons { Icon }
 import ./draft { Draft }
+import ./game
+import ./horn
 import ./ladder { Ladder }
 import ./shaping
-import ./horn
-import ./game
 
 pub view CallPanel() {
   is_empty = shaping.call.notes.is_empty()

@@ -15,6 +15,7 @@ pub fn Draft.from_phrase(phrase: Phrase) -> Draft {
 // This is none until there are enough notes to call with.
 pub fn Draft.phrase(self) -> Phrase? {
   claim (result is none) == (@notes.size < 3)
+  claim if result is some(call) { call == @notes }
 
   Phrase.of(@notes)
 }
@@ -44,6 +45,13 @@ pub fn Draft.retune(edit self, harmonic: Harmonic) {
 
 // Gets as near to this length as the horn and the breath allow.
 pub fn Draft.resize(edit self, beats: Int) {
+  // Any length that fits is granted, so every playable phrase can be shaped.
+  claim if old @chosen() is some(before)
+      and 1 <= beats <= 4
+      and total_beats(old @notes) - before.beats + beats <= 12 {
+    @chosen()?.beats == beats
+  }
+
   note = @chosen() else return
   @notes[@cursor].beats = beats.clamp(1, min(horn.longest_note, note.beats + @breath_left()))
 }

@@ -115,7 +115,7 @@ pub fn Exchange.is_harmony(self, now: Int) -> Bool {
   @replies.all(reply => reply.is_pleased and now >= reply.heard_at)
 }
 
-// Nobody is left waiting at a puzzle that has no answer.
+// Nobody is left at a puzzle that has no answer. The longest call has crossed after 11 seconds.
 pub proof fn the_hidden_phrase_lights_the_range(exchange: Exchange, now: Int) {
   require exchange.call == exchange.tonight.hidden and now >= 11_000
   claim exchange.is_harmony(now)

@@ -4,12 +4,12 @@ import storage
 import ./diary { Diary }
 import ./draft { Draft }
 import ./evening { Alp, Evening, EveningNumber }
+import ./exchange
 import ./horn { Phrase }
 import ./score
+import ./shaping
 import ./sitting { Sitting }
 import ./speaker { Speaker }
-import ./exchange
-import ./shaping
 
 // By this time, the last answer to any call has died away.
 const long_after = 60_000

@@ -1,9 +1,9 @@
 // What the player sees on lighting the whole range.
 import math { pi }
+import ./evening
 import ./game
 import ./sitting { Triumph }
 import ./sketch { Sketch }
-import ./evening
 
 // Each herder's note of the closing chord, drawn across the sky as the standing wave that it is.
 pub view StandingWaves() {

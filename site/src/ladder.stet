@@ -1,10 +1,10 @@
 // The ladder of harmonics that a call is shaped on. It has a rung for each note of the horn, and a
 // column for each beat of a breath.
-import ./horn { Harmonic, Note }
-import ./shaping
-import ./game
 import ./exchange
+import ./game
+import ./horn { Harmonic, Note }
 import ./keyboard
+import ./shaping
 
 const rungs = horn.highest - horn.lowest + 1
 

@@ -2,10 +2,10 @@
 import icons { Icon }
 import ./evening { Alp, Herder }
 import ./game
+import ./horn
 import ./repertoire
 import ./sitting { Insight }
 import ./sketch { Sketch }
-import ./horn
 
 pub view Notebook() {
   <section class="panel">

@@ -14,7 +14,7 @@ pub fn answers_of(herder: Herder, tonight: Evening) -> List<Phrase> {
   claim result.size == answer_count
   claim every answer in result { herder.taste.is_met_by(answer) }
 
-  // Nobody can win just by copying what they've heard.
+  // Nobody can win just by copying a clue.
   claim every answer in result { not tonight.is_won_by(answer) }
 
   var rng = random.stream(tonight.number, Int(herder.alp))

@@ -1,7 +1,7 @@
 // The sound of one note on a wooden horn.
 import browser
-import ./score { Tone }
 import ./horn
+import ./score { Tone }
 
 // How strong each overtone is. The first entry is the wave's offset from zero.
 const overtones = [0.0, 1.0, 0.8, 0.55, 0.34, 0.2, 0.12, 0.07, 0.04, 0.02, 0.01]
