@@ -1,5 +1,6 @@
 import test_tabs { css, open_blank_tab, open_tab, wait }
 import ./evening { Evening }
+import ./notation { written }
 import ./playing { Silence, lit_peaks, on_ladder, send, send_and_skip }
 import ./speaker { Speaker }
 
@@ -69,8 +70,7 @@ test "the game can be played when nothing can be saved" {
 
 test "after the last evening, the summer begins again" {
   tab = open_tab("/?evening=100")
-  hidden = Evening(100).hidden.map(note => "{note.harmonic}{"-".repeat(note.beats - 1)}")
-  send_and_skip(tab, hidden.join(" "))
+  send_and_skip(tab, written(Evening(100).hidden))
   tab.click("Next evening")
   expect tab.is_visible("Evening 1")
 }

@@ -12,3 +12,7 @@ pub fn notes(text: Str) -> List<Note> {
 }
 
 pub fn phrase(text: Str) -> Phrase { Phrase.of(notes(text)) else panic("{text} can't be played") }
+
+pub fn written(call: [Note]) -> Text {
+  call.map(note => "{note.harmonic}{"-".repeat(note.beats - 1)}").join(" ")
+}
