@@ -14,9 +14,13 @@ test "every evening of the summer can be drawn, and the company grows to five" {
   expect summer().map(evening => evening.herders.size) == [3, 4] + List.filled(98, 5)
 }
 
-test "no two evenings are alike, and every taste has its turn" {
+// Evenings can still share a set of tastes, handed out in another order, as 20, 63, 67 and 92 do.
+test "no two evenings give every herder the same taste" {
+  expect Set.of(summer().map(evening => evening.herders)).size == summer_evenings
+}
+
+test "every taste has its turn" {
   evenings = summer()
-  expect Set.of(evenings.map(evening => evening.herders)).size == summer_evenings
   for liking in Taste.all {
     expect evenings.any(evening => evening.herders.any(herder => herder.taste == liking))
   }
