@@ -1,5 +1,6 @@
 import test_tabs { css, open_tab }
 import ./playing { Silence, on_ladder, send_and_skip }
+import ./taste { Taste }
 
 with test_tabs, Speaker = Silence {}
 
@@ -16,6 +17,15 @@ test "the help lists every taste, and keys blow nothing while it's open" {
   tab.press("a")
   tab.press("escape")
   expect tab.count(css(".tastes dd")) == 0 and on_ladder(tab) == ""
+}
+
+test "the help gives each taste's own words, under its own heading" {
+  tab = open_tab("/")
+  tab.click("How to play")
+  expect tab.texts(css(".tastes dd")) == Taste.all.map(liking => "{liking.wish}")
+  lines = tab.texts(css(".tastes > *"))
+  headings = ["Shape", "Motion", "Ending", "Opening", "Rhythm", "Range", "Count", "Color"]
+  expect headings.map(heading => lines.find(heading)) == [0, 6, 10, 15, 19, 22, 25, 28]
 }
 
 test "the page fits a phone, from the first screen to the last" {

@@ -27,7 +27,7 @@ table borderline(liking: Taste) -> (Str, Str) {
   :all_even     => ("4 10 12", "4 10 11")
 }
 
-test "each taste draws its line where its words say" {
+test "each taste is met just inside its border, and missed just outside" {
   liking = each(Taste.all)
   (met, missed) = borderline(liking)
   expect liking.is_met_by(phrase(met))
