@@ -3,12 +3,14 @@
 import ./evening { Alp }
 import ./exchange { Exchange, beat_ms }
 import ./horn { Harmonic, Note }
+import ./score_meaning { has_all_of, is_note, is_part_of }
 
 // Times are in milliseconds. A tone that's from no alp is the player's own.
 pub data Tone { harmonic: Harmonic, starts_at: Int, length: Int, from: Alp? = none }
 
 pub fn of_notes(notes: [Note], from: Alp? = none, starts_at: Int = 0) -> List<Tone> {
   claim result.map(tone => tone.harmonic) == notes.map(note => note.harmonic)
+  claim every i in 0..notes.size { is_note(result[i], notes, i, from, starts_at) }
 
   List.filled_by(notes.size, i => Tone {
     harmonic: notes[i].harmonic,
@@ -19,6 +21,26 @@ pub fn of_notes(notes: [Note], from: Alp? = none, starts_at: Int = 0) -> List<To
 }
 
 pub fn of_exchange(crossing: Exchange) -> List<Tone> {
+  claim has_all_of(result, crossing)
+  claim every tone in result { is_part_of(tone, crossing) }
+
+  // Nothing is played twice, and a chord has a note for each horn.
+  spec chord_size = if crossing.tonight.is_won_by(crossing.call) {
+    crossing.replies.size + 1
+  } else {
+    0
+  }
+
+  claim result.size
+    == crossing.call.size + crossing.replies.sum(reply => reply.answer.size) + chord_size
+
+  // No herder is heard before sound could have gone there and back.
+  claim every tone in result {
+    if tone.from is some(alp) {
+      tone.starts_at >= horn.total_beats(crossing.call) * beat_ms + 2 * (alp.meters * 1000 / 343)
+    }
+  }
+
   var tones = of_notes(crossing.call)
   for reply in crossing.replies {
     tones += of_notes(reply.answer, from: reply.alp, starts_at: reply.answered_at)

@@ -1,4 +1,5 @@
 import test_tabs { open_tab }
+import ./evening { Alp }
 import ./playing { Silence, send, send_and_skip }
 
 with test_tabs, Speaker = Silence {}
@@ -32,6 +33,26 @@ test "a call is heard as it was shaped, and each answer after its own delay" {
   expect from_ueli[0].starts_at == 1440 + 4372
   tab.click("Skip ahead")
   expect playing_on(:valley) == []
+}
+
+// When a herder begins, and what they play.
+fn heard_from(alp: Alp) -> (Int, Text) {
+  tones = playing_on(:valley).filter(tone => tone.from == alp)
+  notes = tones.map(tone => "{tone.harmonic}{"-".repeat(tone.length / 360 - 1)}")
+  (tones[0].starts_at, notes.join(" "))
+}
+
+test "each of five herders plays their own next answer, when sound has gone there and back" {
+  tab = open_tab("/?evening=3")
+  send_and_skip(tab, "9 9 9")
+  send(tab, "7 7 7")
+  expect Alp.all.map(heard_from) == [
+    (1080 + 1456, "10 6 4 5 7---"),
+    (1080 + 4372, "5 8 12 10 6 4-"),
+    (1080 + 7288, "4 10- 8 6---"),
+    (1080 + 10_204, "12-- 10- 8 7 5"),
+    (1080 + 13_118, "9 12--- 10--- 7 5"),
+  ]
 }
 
 test "the sound can be turned off and on" {
