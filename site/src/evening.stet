@@ -40,6 +40,7 @@ pub type Evening {
 // The number is the seed, so an evening is the same for everyone who plays it.
 pub fn Evening.new(number: EveningNumber) -> Evening {
   claim result.number == number
+  claim result.herders.size == if number == 1 { 3 } else if number == 2 { 4 } else { 5 }
 
   company = min(number + 2, Alp.all.size)
   var rng = random.new(number)

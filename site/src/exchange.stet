@@ -8,6 +8,9 @@ import ./repertoire
 pub const beat_ms = 360
 const chord_ms = 4000
 
+// By this time, the last answer to any call has died away.
+pub const long_after = 60_000
+
 const sound_meters_a_second = 343
 
 pub data Reply { alp: Alp, is_pleased: Bool, heard_at: Int, answer: Phrase, answered_at: Int }
@@ -19,6 +22,14 @@ pub type Exchange {
 }
   claim @replies.size == @tonight.herders.size
   claim every i in 0..@replies.size { is_true_to(@replies[i], @tonight.herders[i], @call) }
+  // A winning call is played back, and no answer to any other gives the puzzle away.
+  claim every reply in @replies {
+    if @tonight.is_won_by(@call) {
+      reply.answer == @call
+    } else {
+      not @tonight.is_won_by(reply.answer)
+    }
+  }
 
 spec fn is_true_to(reply: Reply, herder: Herder, call: Phrase) -> Bool {
   call_ends = horn.total_beats(call) * beat_ms
@@ -34,6 +45,12 @@ spec fn is_true_to(reply: Reply, herder: Herder, call: Phrase) -> Bool {
 // all is the one that they play back.
 pub fn Exchange.new(take tonight: Evening, take call: Phrase, earlier_misses: Size) -> Exchange {
   claim result.tonight == tonight and result.call == call
+  claim if not tonight.is_won_by(call) {
+    every place in 0..tonight.herders.size {
+      result.replies[place].answer
+        == repertoire.answers_of(tonight.herders[place], tonight)[earlier_misses % 4]
+    }
+  }
 
   replies = tonight.herders.map(herder => reply_to(call, herder, tonight, earlier_misses))
   Exchange { tonight, call, replies }
@@ -87,11 +104,22 @@ pub fn Exchange.lit_alps(self, now: Int) -> List<Alp> {
 }
 
 pub fn Exchange.reply_from(self, alp: Alp) -> Reply? {
+  claim (result is none) == every herder in @tonight.herders { herder.alp != alp }
+  claim every reply in @replies {
+    if reply.alp == alp { result == reply }
+  }
+
   @replies.first_where(reply => reply.alp == alp)
 }
 
 // A winning call is followed by a chord, which is held for a while after the last answer.
 pub fn Exchange.ends_at(self) -> Int {
+  claim every reply in @replies {
+    reply.answered_at + horn.total_beats(reply.answer) * beat_ms <= result
+  }
+
+  claim result <= long_after
+
   @answers_end_at() + (if @tonight.is_won_by(@call) { chord_ms } else { 0 })
 }
 
@@ -105,6 +133,8 @@ pub fn Exchange.meters_crossed(self, now: Int) -> F64 {
 }
 
 pub fn Exchange.is_heard_by_all(self, now: Int) -> Bool {
+  claim result == every reply in @replies { now >= reply.heard_at }
+
   @replies.all(reply => now >= reply.heard_at)
 }
 

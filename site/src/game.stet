@@ -4,15 +4,12 @@ import storage
 import ./diary { Diary }
 import ./draft { Draft }
 import ./evening { Alp, Evening, EveningNumber }
-import ./exchange
+import ./exchange { long_after }
 import ./horn { Phrase }
 import ./score
 import ./shaping
 import ./sitting { Sitting }
 import ./speaker { Speaker }
-
-// By this time, the last answer to any call has died away.
-const long_after = 60_000
 
 live slot = storage.slot("alphorn", Diary {}, on.outside_change: drop_overtaken_call())
 pub live saved = @slot.value

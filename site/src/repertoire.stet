@@ -13,6 +13,7 @@ const auditions = 10
 pub fn answers_of(herder: Herder, tonight: Evening) -> List<Phrase> {
   claim result.size == answer_count
   claim every answer in result { herder.taste.is_met_by(answer) }
+  claim every later in 0..result.size { not result[..later].has(result[later]) }
 
   // Nobody can win just by copying a clue.
   claim every answer in result { not tonight.is_won_by(answer) }

@@ -1,4 +1,5 @@
-// What should be heard of a call and its answers, written for the prover. The code is in score.stet.
+// What should be heard of a call and its answers, written for the prover. The code is in
+// score.stet.
 import ./evening { Alp }
 import ./exchange { Exchange, beat_ms }
 import ./horn { Note }
@@ -16,10 +17,9 @@ pub spec fn is_note(tone: Tone, notes: [Note], i: Int, from: Alp?, start: Int) -
 
 // The player's call is heard whole, and so is each herder's own answer, when it's due.
 pub spec fn has_all_of(tones: [Tone], crossing: Exchange) -> Bool {
-  has_phrase(tones, crossing.call, none, 0)
-    and every reply in crossing.replies {
-      has_phrase(tones, reply.answer, reply.alp, reply.answered_at)
-    }
+  has_phrase(tones, crossing.call, none, 0) and every reply in crossing.replies {
+    has_phrase(tones, reply.answer, reply.alp, reply.answered_at)
+  }
 }
 
 // Nothing else is heard, apart from the chord after a winning call.
@@ -43,9 +43,8 @@ spec fn is_in_phrase(tone: Tone, notes: [Note], from: Alp?, start: Int) -> Bool 
 
 // These harmonics make a major chord. Nobody joins it while they're still answering.
 spec fn is_in_chord(tone: Tone, crossing: Exchange) -> Bool {
-  tone.harmonic is 4 | 5 | 6 | 8 | 10 | 12
-    and any reply in crossing.replies {
-      (tone.from is none or tone.from == reply.alp)
-        and tone.starts_at == reply.answered_at + horn.total_beats(reply.answer) * beat_ms
-    }
+  tone.harmonic is 4 | 5 | 6 | 8 | 10 | 12 and any reply in crossing.replies {
+    (tone.from is none or tone.from == reply.alp)
+      and tone.starts_at == reply.answered_at + horn.total_beats(reply.answer) * beat_ms
+  }
 }

@@ -2,6 +2,7 @@
 import ./evening { Alp, Evening }
 import ./exchange { Exchange }
 import ./horn { Phrase }
+import ./repertoire
 
 // Each call takes some of the daylight, though play goes on after dark.
 pub const calls_of_daylight = 8
@@ -38,6 +39,14 @@ pub fn Sitting.misses(self, tonight: Evening) -> Int {
 pub fn Sitting.latest_exchange(self, tonight: Evening) -> Exchange? {
   claim (result is none) == @calls.is_empty()
   claim if result is some(latest) { latest.call == @calls.last() and latest.tonight == tonight }
+
+  // The first miss is answered by each herder's first clue, and the fifth by that one again.
+  claim if result is some(latest) and not tonight.is_won_by(latest.call) {
+    every place in 0..tonight.herders.size {
+      latest.replies[place].answer
+        == repertoire.answers_of(tonight.herders[place], tonight)[(@misses(tonight) - 1) % 4]
+    }
+  }
 
   call = try @calls.last()
   earlier_misses = @calls[..@calls.size - 1].count(earlier => not tonight.is_won_by(earlier))
