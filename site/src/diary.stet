@@ -4,20 +4,50 @@ import ./evening { Alp, Evening, EveningNumber }
 import ./horn { Phrase }
 import ./sitting { Sitting }
 
-pub data Diary { last_played: EveningNumber = 1, sittings: Map<Int, Sitting> = Map() }
+pub type Diary {
+  pub readonly last_played: EveningNumber = 1,
+  pub readonly sittings: Map<Int, Sitting> = Map(),
+}
+  claim every method { keeps_calls(old self, self) }
+
 pub Diary is Json
+
+// No call is ever lost or changed, so an evening that's won stays won.
+spec fn keeps_calls(was: Diary, now: Diary) -> Bool {
+  every number, played in was.sittings {
+    now.sittings.get(number) is some(kept)
+      and played.calls.size <= kept.calls.size
+      and kept.calls[..played.calls.size] == played.calls
+  }
+}
+
+pub fn Diary.new() -> Diary { Diary {} }
 
 pub fn Diary.sitting(self, number: EveningNumber) -> Sitting {
   @sittings.get(number) else Sitting {}
 }
 
 pub fn Diary.add_call(edit self, number: EveningNumber, call: Phrase) {
+  claim @sitting(number).calls == (old self).sitting(number).calls + [call]
+  claim @sitting(number).hints == (old self).sitting(number).hints
+  claim differs_only_on(number, self, old self)
+
   @sittings.get_or_insert(number, Sitting {}).calls.push(call)
   @last_played = number
 }
 
 pub fn Diary.add_hint(edit self, number: EveningNumber, about: Alp) {
+  claim @sitting(number).hints == (old self).sitting(number).hints + [about]
+  claim @sitting(number).calls == (old self).sitting(number).calls
+  claim differs_only_on(number, self, old self)
+
   @sittings.get_or_insert(number, Sitting {}).hints.push(about)
+}
+
+spec fn differs_only_on(number: EveningNumber, now: Diary, was: Diary) -> Bool {
+  every other: Int {
+    other == number or now.sittings.get(other) == was.sittings.get(other)
+  }
 }
 
 pub fn Diary.is_won(self, number: EveningNumber) -> Bool {

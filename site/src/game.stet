@@ -11,7 +11,7 @@ import ./shaping
 import ./sitting { Sitting }
 import ./speaker { Speaker }
 
-live slot = storage.slot("alphorn", Diary {}, on.outside_change: drop_overtaken_call())
+live slot = storage.slot("alphorn", Diary(), on.outside_change: drop_overtaken_call())
 pub live saved = @slot.value
 
 // This is read once, so that play in another tab can't change which evening this one shows.

@@ -27,6 +27,11 @@ pub fn Triumph.is_by_daylight(self) -> Bool { @calls < calls_of_daylight }
 // What it took to light the range for the first time.
 pub fn Sitting.triumph(self, tonight: Evening) -> Triumph? {
   claim (result is not none) == any call in @calls { tonight.is_won_by(call) }
+  claim if result is some(won) {
+    1 <= won.calls <= @calls.size
+      and tonight.is_won_by(@calls[won.calls - 1])
+      and every earlier in @calls[..won.calls - 1] { not tonight.is_won_by(earlier) }
+  }
 
   first_win = try @calls.find_where(call => tonight.is_won_by(call))
   Triumph { calls: first_win + 1, hints: @hints.size }
