@@ -9,6 +9,8 @@ pub type Draft { pub readonly notes: List<Note>, pub readonly cursor: Int }
 pub fn Draft.new() -> Draft { Draft { notes: [], cursor: 0 } }
 
 pub fn Draft.from_phrase(phrase: Phrase) -> Draft {
+  claim result.notes == phrase
+
   Draft { notes: phrase, cursor: phrase.size - 1 }
 }
 
@@ -28,6 +30,7 @@ pub fn Draft.chosen(self) -> Note? { @notes.get(@cursor) }
 pub fn Draft.add(edit self, harmonic: Harmonic) -> Bool {
   claim result == (total_beats(old @notes) < breath_beats)
   claim @notes == if result { old @notes + [Note { harmonic }] } else { old @notes }
+  claim @cursor == if result { @notes.size - 1 } else { old @cursor }
 
   if @breath_left() == 0 { return false }
   @notes.push(Note { harmonic })
@@ -36,10 +39,15 @@ pub fn Draft.add(edit self, harmonic: Harmonic) -> Bool {
 }
 
 pub fn Draft.choose(edit self, index: Int) {
+  claim @notes == old @notes
+
   if 0 <= index < @notes.size { @cursor = index }
 }
 
 pub fn Draft.retune(edit self, harmonic: Harmonic) {
+  claim if old @chosen() is some(before) { @chosen() == Note { harmonic, beats: before.beats } }
+  claim differs_only_at_cursor(self, old self)
+
   if not @notes.is_empty() { @notes[@cursor].harmonic = harmonic }
 }
 
@@ -52,11 +60,25 @@ pub fn Draft.resize(edit self, beats: Int) {
     @chosen()?.beats == beats
   }
 
+  claim @chosen()?.harmonic == old @chosen()?.harmonic
+  claim differs_only_at_cursor(self, old self)
+
   note = @chosen() else return
   @notes[@cursor].beats = beats.clamp(1, min(horn.longest_note, note.beats + @breath_left()))
 }
 
+spec fn differs_only_at_cursor(now: Draft, was: Draft) -> Bool {
+  now.cursor == was.cursor
+    and now.notes.size == was.notes.size
+    and every i in 0..now.notes.size { i == now.cursor or now.notes[i] == was.notes[i] }
+}
+
 pub fn Draft.remove(edit self) {
+  spec was = old self
+  claim if not was.notes.is_empty() {
+    @notes == was.notes[..was.cursor] + was.notes[was.cursor + 1..]
+  }
+
   if @notes.is_empty() { return }
   _ = @notes.remove(@cursor)
   @cursor = max(@cursor - 1, 0)
