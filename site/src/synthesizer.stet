@@ -28,6 +28,8 @@ pub Synthesizer is Speaker {
 }
 
 fn start(channel: Channel, tones: [Tone]) {
+  claim before voice.sound(_, tone, _, _) { tones.has(tone) }
+
   // A browser allows sound only after a click or a key press, so this waits for the first note.
   if @mixer is none and window.supports("AudioContext") { @mixer = new_mixer() }
   Mixer { context, input, .. } = @mixer else return

@@ -9,6 +9,8 @@ const overtones = [0.0, 1.0, 0.8, 0.55, 0.34, 0.2, 0.12, 0.07, 0.04, 0.02, 0.01]
 const tail_seconds = 0.6
 
 pub fn sound(context: AudioContext, tone: Tone, zero: F64, output: GainNode) {
+  claim before buzz(_, hertz) { hertz == F64(44 * tone.harmonic) }
+
   start = zero + F64(tone.starts_at) / 1000.0
   end = start + F64(tone.length) / 1000.0
   pitch = F64(horn.hertz(tone.harmonic))
@@ -26,11 +28,15 @@ pub fn sound(context: AudioContext, tone: Tone, zero: F64, output: GainNode) {
   breath.gain.set_target_at_time(0.34 * nearness, start + 0.15, 0.5)
   breath.gain.set_target_at_time(0.0, end - 0.07, 0.05)
 
-  lips =
-    OscillatorNode(context, frequency: pitch, periodic_wave: PeriodicWave(context, imag: overtones))
+  lips = buzz(context, pitch)
   direction =
     StereoPannerNode(context, pan: tone.from.map(alp => 0.35 * F64(Int(alp)) - 0.6) else 0.0)
   lips.connect(bore).connect(breath).connect(direction).connect(output)
   lips.start(start)
   lips.stop(end + tail_seconds)
+}
+
+// A claim can't name the browser's constructor, so it names this, which must do nothing else.
+fn buzz(context: AudioContext, hertz: F64) -> OscillatorNode {
+  OscillatorNode(context, frequency: hertz, periodic_wave: PeriodicWave(context, imag: overtones))
 }
