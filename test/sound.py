@@ -3,6 +3,7 @@
 import array
 import cmath
 import http.server
+import json
 import os
 import pathlib
 import queue
@@ -13,8 +14,13 @@ import tempfile
 import threading
 
 RATE = 22050
+TRACKS = 8
+BEAT = 0.36
 SITE = pathlib.Path(os.environ["SITE"])
 RECORDER = pathlib.Path(__file__).parent / "sound" / "recorder.js"
+SEND = "button.primary:enabled"
+MUTE = '[aria-label="Mute"]'
+SKIP = "button.skip"
 recordings = queue.Queue()
 
 
@@ -27,6 +33,8 @@ class Handler(http.server.SimpleHTTPRequestHandler):
     def do_GET(self):
         if self.path == "/recorder.js":
             self.reply("text/javascript", RECORDER.read_bytes())
+        elif self.path == "/take":
+            self.reply("application/json", json.dumps(self.server.take).encode())
         elif self.path.startswith("/?"):
             page = (SITE / "index.html").read_bytes()
             self.reply("text/html", page + b'<script src="/recorder.js"></script>')
@@ -48,8 +56,10 @@ class Handler(http.server.SimpleHTTPRequestHandler):
         pass
 
 
-def record():
+def record(seconds, steps):
+    """Plays the third evening. Returns the left ear, the right, the player and the five herders."""
     server = http.server.ThreadingHTTPServer(("127.0.0.1", 0), Handler)
+    server.take = {"seconds": seconds, "steps": steps}
     threading.Thread(target=server.serve_forever, daemon=True).start()
     chromium = os.environ.get("CHROME_PATH") or shutil.which("chromium")
     with tempfile.TemporaryDirectory(ignore_cleanup_errors=True) as profile:
@@ -59,10 +69,11 @@ def record():
              f"http://127.0.0.1:{server.server_port}/?evening=3"],
             stdout=subprocess.DEVNULL, stderr=subprocess.DEVNULL, start_new_session=True)
         try:
-            return recordings.get(timeout=120)
+            tape = recordings.get(timeout=120)
         finally:
             os.killpg(browser.pid, signal.SIGKILL)
             browser.wait()
+    return [between(tape, track * seconds, (track + 1) * seconds) for track in range(TRACKS)]
 
 
 def between(samples, start, end):
@@ -74,30 +85,78 @@ def strength(samples, hertz):
     return abs(sum(sample * cmath.exp(turn * i) for i, sample in enumerate(samples))) / len(samples)
 
 
-def pitch(samples):
+def power(samples, hertz):
     """The echo can make an overtone louder than its note, so this weighs the first three together."""
-    def power(hertz):
-        return sum(strength(samples, hertz * partial) ** 2 for partial in (1, 2, 3))
+    return sum(strength(samples, hertz * partial) ** 2 for partial in (1, 2, 3))
 
-    return max(range(150, 560), key=power)
+
+def pitch(samples):
+    return max(range(150, 560), key=lambda hertz: power(samples, hertz))
 
 
 def share_on_harmonics(samples):
     """How much of the sound's power is at whole multiples of 44 Hz."""
     on_harmonics = sum(2 * strength(samples, 44 * multiple) ** 2 for multiple in range(1, 61))
-    return on_harmonics / (sum(sample * sample for sample in samples) / len(samples))
+    return on_harmonics / mean_square(samples)
+
+
+def mean_square(samples):
+    return sum(sample * sample for sample in samples) / len(samples)
 
 
 def peak(samples):
     return max(map(abs, samples))
 
 
-sound = record()
-call = [pitch(between(sound, 0.36 * beat + 0.12, 0.36 * beat + 0.34)) for beat in range(3)]
-purity = share_on_harmonics(between(sound, 17, 18))
-print(f"The call is {call} Hz, the chord is {purity:.2%} harmonic, and the peak is {peak(sound):.2f}.")
+def blow(*harmonics):
+    return [f'[aria-label="Blow harmonic {harmonic}"]' for harmonic in harmonics]
 
-assert all(abs(heard - wanted) <= 1 for heard, wanted in zip(call, [176, 484, 220])), "it's out of tune"
-assert purity > 0.99, "the closing chord has a pitch that isn't a harmonic"
-assert 0.2 < peak(sound) < 1.0, "it's too quiet, or it clips"
-assert peak(between(sound, 24, 26)) < 0.001, "a note never ends"
+
+def check_winning_call():
+    sound, *_ = record(26, [(0, blow(4, 11, 5) + [SEND])])
+    call = [pitch(between(sound, BEAT * beat + 0.12, BEAT * beat + 0.34)) for beat in range(3)]
+    purity = share_on_harmonics(between(sound, 17, 18))
+    print(f"The call is {call} Hz, the chord is {purity:.2%} harmonic, and the peak is {peak(sound):.2f}.")
+
+    assert all(abs(heard - wanted) <= 1 for heard, wanted in zip(call, [176, 484, 220])), "it's out of tune"
+    assert purity > 0.99, "the closing chord has a pitch that isn't a harmonic"
+    assert 0.2 < peak(sound) < 1.0, "it's too quiet, or it clips"
+    assert peak(between(sound, 24, 26)) < 0.001, "a note never ends"
+
+
+def check_horn(name, track, mix, start, phrase):
+    """In a phrase such as "4 8 6--", each dash holds a note for another beat."""
+    beats = [int(note.rstrip("-")) for note in phrase.split() for _ in range(1 + note.count("-"))]
+    for beat, harmonic in enumerate(beats):
+        window = (start + BEAT * beat + 0.08, start + BEAT * beat + 0.28)
+        alone = between(track, *window)
+        nearest = max(range(4, 13), key=lambda rung: power(alone, 44 * rung))
+        heard = max((44 * nearest + step / 2 for step in range(-2, 3)), key=lambda hertz: power(alone, hertz))
+        where = f"on beat {beat + 1}, {name}"
+        assert heard == 44 * harmonic, f"{where} isn't on harmonic {harmonic}"
+        assert 2 * power(alone, heard) > 0.8 * mean_square(alone), f"{where} sounds some other pitch"
+        assert power(between(mix, *window), heard) > 0.001, f"{where} can't be heard"
+
+    assert peak(between(track, start - 0.5, start - 0.01)) < 0.001, f"{name} begins early"
+    assert peak(between(track, start, start + 0.03)) > 0.01, f"{name} begins late"
+    assert peak(track[int((start + BEAT * len(beats) + 0.3) * RATE):]) < 0.001, f"{name} plays on"
+
+
+def check_every_harmonic_and_every_herder():
+    left, right, player, *herders = record(24, [(0, blow(*range(4, 13))), (2, [SEND])])
+    mix = [one + other for one, other in zip(left, right)]
+    call_starts = 2.02
+    check_horn("the player", player, mix, call_starts, "4 5 6 7 8 9 10 11 12")
+    answers = [
+        ("Vreni", 250, "5 8 10 8-- 6"),
+        ("Ueli", 750, "4 5 6--- 6"),
+        ("Ladina", 1250, "10--- 6 10 5--- 8"),
+        ("Sepp", 1750, "8 10--- 6--- 4"),
+        ("Odile", 2250, "7- 11 9--- 6"),
+    ]
+    for track, (name, meters, answer) in zip(herders, answers, strict=True):
+        check_horn(name, track, mix, call_starts + 9 * BEAT + 2 * meters / 343, answer)
+
+
+check_winning_call()
+check_every_harmonic_and_every_herder()

@@ -1,9 +1,7 @@
 // Runs inside the built page. It gives the synthesizer a context that records in place of playing,
-// wins the third evening, and sends back the samples.
+// clicks what the script asks for at the times that it names, and sends back the samples.
 const rate = 22050;
-const tape = new OfflineAudioContext(2, 26 * rate, rate);
-tape.resume = async () => {};
-window.AudioContext = function () { return tape; };
+const tracks = 8;
 
 const pause = () => new Promise(resolve => setTimeout(resolve, 50));
 
@@ -13,11 +11,40 @@ async function click(selector) {
   await pause();
 }
 
+// The first two tracks are what the player hears. Horns overlap there, so each direction that one
+// sounds from also gets a track of its own, without the echo.
+function tapEachHorn(tape) {
+  const merger = new ChannelMergerNode(tape, { numberOfInputs: tracks });
+  merger.connect(tape.destination);
+  const directions = [];
+  window.StereoPannerNode = class extends StereoPannerNode {
+    constructor(context, options) {
+      super(context, options);
+      if (!directions.includes(options.pan)) directions.push(options.pan);
+      this.connect(merger, 0, 2 + directions.indexOf(options.pan));
+    }
+  };
+}
+
 async function record() {
-  for (const harmonic of [4, 11, 5]) await click(`[aria-label="Blow harmonic ${harmonic}"]`);
-  await click("button.primary:enabled");
+  const { seconds, steps } = await (await fetch("/take")).json();
+  const tape = new OfflineAudioContext(tracks, seconds * rate, rate);
+  const roll = tape.resume.bind(tape);
+  tape.resume = async () => {};
+  window.AudioContext = function () { return tape; };
+  tapEachHorn(tape);
+
+  // The tape stands still during the clicks, so a slow machine records the same sound.
+  for (const [time, selectors] of steps) {
+    tape.suspend(time).then(async () => {
+      for (const selector of selectors) await click(selector);
+      roll();
+    });
+  }
+
   const sound = await tape.startRendering();
-  await fetch("/recording", { method: "POST", body: sound.getChannelData(0) });
+  const body = new Blob(Array.from({ length: tracks }, (_, i) => sound.getChannelData(i)));
+  await fetch("/recording", { method: "POST", body });
 }
 
 record();
