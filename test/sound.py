@@ -16,6 +16,7 @@ import threading
 RATE = 22050
 TRACKS = 8
 BEAT = 0.36
+SILENCE = 0.001
 SITE = pathlib.Path(os.environ["SITE"])
 RECORDER = pathlib.Path(__file__).parent / "sound" / "recorder.js"
 SEND = "button.primary:enabled"
@@ -121,7 +122,7 @@ def check_winning_call():
     assert all(abs(heard - wanted) <= 1 for heard, wanted in zip(call, [176, 484, 220])), "it's out of tune"
     assert purity > 0.99, "the closing chord has a pitch that isn't a harmonic"
     assert 0.2 < peak(sound) < 1.0, "it's too quiet, or it clips"
-    assert peak(between(sound, 24, 26)) < 0.001, "a note never ends"
+    assert peak(between(sound, 24, 26)) < SILENCE, "a note never ends"
 
 
 def check_horn(name, track, mix, start, phrase):
@@ -137,9 +138,9 @@ def check_horn(name, track, mix, start, phrase):
         assert 2 * power(alone, heard) > 0.8 * mean_square(alone), f"{where} sounds some other pitch"
         assert power(between(mix, *window), heard) > 0.001, f"{where} can't be heard"
 
-    assert peak(between(track, start - 0.5, start - 0.01)) < 0.001, f"{name} begins early"
+    assert peak(between(track, start - 0.5, start - 0.01)) < SILENCE, f"{name} begins early"
     assert peak(between(track, start, start + 0.03)) > 0.01, f"{name} begins late"
-    assert peak(track[int((start + BEAT * len(beats) + 0.3) * RATE):]) < 0.001, f"{name} plays on"
+    assert peak(track[int((start + BEAT * len(beats) + 0.3) * RATE):]) < SILENCE, f"{name} plays on"
 
 
 def check_every_harmonic_and_every_herder():
@@ -158,5 +159,28 @@ def check_every_harmonic_and_every_herder():
         check_horn(name, track, mix, call_starts + 9 * BEAT + 2 * meters / 343, answer)
 
 
+def check_mute():
+    steps = [
+        (0, [MUTE] + blow(*range(4, 13)) + [SEND]),
+        (2, [MUTE]),
+        (3, [MUTE]),
+        (4, blow(8)),
+        (9, [MUTE]),
+    ]
+    for ear in record(10, steps)[:2]:
+        assert peak(between(ear, 0, 2)) < SILENCE, "muting before the first note doesn't silence it"
+        assert peak(between(ear, 2.2, 3)) > 0.1, "the sound doesn't come on"
+        assert peak(between(ear, 3.3, 9)) < SILENCE, "muting leaves a note, an answer or an echo"
+        assert peak(between(ear, 9.2, 10)) > 0.1, "the sound doesn't come back"
+
+
+def check_skipping_ahead():
+    for ear in record(8, [(0, blow(4, 4, 4) + [SEND]), (0.5, [SKIP])])[:2]:
+        assert peak(between(ear, 0, 0.5)) > 0.1, "the call doesn't begin"
+        assert peak(between(ear, 4, 8)) < SILENCE, "the answers go on after skipping ahead"
+
+
 check_winning_call()
 check_every_harmonic_and_every_herder()
+check_mute()
+check_skipping_ahead()
