@@ -1,0 +1,184 @@
+// Plays generated evenings on the page, and compares what it shows and sounds with a plain model.
+// The model borrows the tastes' rules and the clues, which have their own tests, and nothing else.
+import test_tabs { BrowserTab, css, open_tab, wait }
+import ./evening { Herder }
+import ./notation { phrase }
+import ./playing { Silence, lit_peaks }
+import ./repertoire { answers_of }
+
+with test_tabs, Speaker = Silence {}
+
+const frame_ms = 250
+const an_hour_ms = 3_600_000
+
+data Model { evening: Evening, calls: List<Phrase> = [], ms_since_call: Int = 0 }
+
+data Screen {
+  peaks: List<Alp>,
+  beacons: Int,
+  verdicts: List<Text>,
+  answering: List<Alp>,
+  answers_noted: List<Int>,
+  admirers: List<Text>,
+  is_won: Bool,
+}
+
+fn duration_ms(call: Phrase) -> Int { 360 * call.sum(note => note.beats) }
+fn one_way_ms(herder: Herder) -> Int { [728, 2186, 3644, 5102, 6559][Int(herder.alp)] }
+
+fn Model.call(self) -> Phrase { @calls[@calls.size - 1] }
+fn Model.misses(self) -> Int { @calls.count(call => not @wins(call)) }
+
+fn Model.wins(self, call: Phrase) -> Bool {
+  @evening.herders.all(herder => herder.taste.is_met_by(call))
+}
+
+fn Model.answer(self, herder: Herder) -> Phrase {
+  if @wins(@call()) { @call() } else { answers_of(herder, @evening)[(@misses() - 1) % 4] }
+}
+
+fn Model.admirers(self, call: Phrase) -> Text {
+  pleased = @evening.herders.filter(herder => herder.taste.is_met_by(call))
+  if pleased.is_empty() {
+    "No peak lit"
+  } else {
+    pleased.map(herder => herder.alp.herder).join(" ")
+  }
+}
+
+fn Model.screen(self, answers: [Phrase], ms_ago: Int) -> Screen {
+  herders = @evening.herders
+  since_end = @ms_since_call - ms_ago - duration_ms(@call())
+  reached = herders.filter(herder => since_end >= one_way_ms(herder))
+  pleased = reached.filter(herder => herder.taste.is_met_by(@call()))
+  judged = if reached == herders { @calls[..] } else { @calls[..@calls.size - 1] }
+  Screen {
+    peaks: pleased.map(herder => herder.alp),
+    beacons: pleased.size,
+    verdicts: herders.map(herder => {
+      if pleased.has(herder) {
+        "lit"
+      } else if reached.has(herder) {
+        "unmoved"
+      } else {
+        "listening…"
+      }
+    }),
+    answering: herders
+      .filter(
+        herder => 0 <= since_end - 2 * one_way_ms(herder) < duration_ms(answers[Int(herder.alp)])
+      )
+      .map(herder => herder.alp),
+    answers_noted: herders.map(herder => {
+      is_awaited = not @wins(@call()) and since_end < 2 * one_way_ms(herder)
+      min(if is_awaited { @misses() - 1 } else { @misses() }, 4)
+    }),
+    admirers: judged.map(call => @admirers(call)),
+    is_won: judged.any(call => @wins(call)),
+  }
+}
+
+fn read_screen(tab: BrowserTab, herders: [Herder]) -> Screen {
+  Screen {
+    peaks: lit_peaks(tab),
+    beacons: tab.count(css(".beacon")),
+    verdicts: tab.texts(css(".verdict")),
+    answering: Alp.all.filter(alp => tab.count(css(".alp-{alp.name} .bubble")) == 1),
+    answers_noted: herders.map(herder => tab.count(css(".alp-{herder.alp.name} .tile"))),
+    admirers: tab.texts(css(".admirers")),
+    is_won: tab.count(css(".outcome")) == 1,
+  }
+}
+
+fn Model.expect_on(self, tab: BrowserTab) {
+  answers = @evening.herders.map(herder => @answer(herder))
+  shown = read_screen(tab, @evening.herders)
+
+  // The page shows the moment of its latest frame.
+  moments = List.filled_by(frame_ms + 1, ms_ago => @screen(answers, ms_ago))
+  expect shown == moments[moments.find(shown) else 0]
+  for alp in shown.answering {
+    drawn = tab.texts(css(".alp-{alp.name} .bubble text"))
+    expect drawn.size > 0
+    expect drawn == answers[Int(alp)][..drawn.size].map(note => "{note.harmonic}")
+  }
+}
+
+// Clicks would move these tests to Chromium, which is many times slower.
+fn send_by_keys(tab: BrowserTab, call: Phrase) {
+  tab.press_in(css("#ladder"), "shift+backspace")
+  for note in call {
+    key = ["a", "s", "d", "f", "g", "h", "j", "k", "l"][note.harmonic - 4]
+    tab.key_down(key)
+    if note.beats > 1 { wait(360ms * note.beats - 300ms) }
+    tab.key_up(key)
+  }
+
+  tab.press("enter")
+}
+
+fn Model.send_from(edit self, tab: BrowserTab, call: Phrase) {
+  if @calls.last() == call {
+    // A call that's sent again while it's still being blown counts only once.
+    is_double_press = @ms_since_call < duration_ms(call)
+    if not is_double_press { wait(1ms * frame_ms) }
+    tab.press_in(css("#ladder"), "enter")
+    if is_double_press { return }
+  } else {
+    send_by_keys(tab, call)
+  }
+
+  @calls.push(call)
+  @ms_since_call = 0
+  heard = Speaker.play.calls.last_where(play => play.args.channel == :valley)?.args.tones else []
+  expect heard[..call.size].map(tone => (tone.harmonic, tone.length))
+    == call.map(note => (note.harmonic, 360 * note.beats))
+  for herder in @evening.herders {
+    answer = @answer(herder)
+    tones = heard.filter(tone => tone.from == herder.alp)
+    expect tones[0].starts_at == duration_ms(call) + 2 * one_way_ms(herder)
+    expect tones[..answer.size].map(tone => (tone.harmonic, tone.length))
+      == answer.map(note => (note.harmonic, 360 * note.beats))
+  }
+}
+
+type Seconds = Int where 1 <= it <= 8
+type Step = call(Phrase) | win | listen(Seconds) | skip_ahead | reload
+type Steps = List<Step> where it.size <= 6
+
+fn play_out(evening_number: EveningNumber, first: Phrase, steps: [Step]) {
+  tab = open_tab("/?evening={evening_number}")
+  tab.set_frame_rate(1000 / frame_ms)
+  var model = Model { evening: Evening(evening_number) }
+  model.send_from(tab, first)
+  for step in steps {
+    match step {
+      :call(call) => model.send_from(tab, call)
+      :win => model.send_from(tab, copy model.evening.hidden)
+      :listen(seconds) => {
+        wait(1s * seconds)
+        model.ms_since_call += 1000 * seconds
+      }
+      :skip_ahead => if tab.count(css(".skip")) == 1 { tab.press_in(css(".skip"), "enter") }
+      :reload => tab.reload()
+    }
+
+    if step is :skip_ahead | :reload { model.ms_since_call = an_hour_ms }
+    model.expect_on(tab)
+  }
+}
+
+test "any evening follows the model" (evening_number: EveningNumber, first: Phrase, steps: Steps) {
+  set_time_limit(120s)
+  play_out(evening_number, first, steps + [:skip_ahead])
+}
+
+test "five herders follow the model second by second, through a miss and through a win" {
+  set_time_limit(120s)
+  play_out(3, phrase(each("4 10 8", "9- 7 5", "4 11 5")), List.filled(20, Step.listen(1)))
+}
+
+test "the same call counts twice only once the first has been blown to its end" {
+  set_time_limit(120s)
+  play_out(1, phrase("4 4 4"), [:win, :win, :listen(4), :win, :skip_ahead])
+}
