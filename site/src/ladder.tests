@@ -78,3 +78,22 @@ test "a note stops growing when its touch is interrupted" {
   wait(2s)
   expect on_ladder(tab) == "5, 8 for 2 beats"
 }
+
+test "every pad and every rung blows the harmonic that's written beside it" {
+  set_time_limit(120s)
+  tab = open_tab("/")
+  for harmonic in 4..=12 {
+    tab.click("Blow harmonic {harmonic}")
+    expect Speaker.play.calls.last()?.args.tones[0].harmonic == harmonic
+  }
+
+  expect on_ladder(tab) == "4, 5, 6, 7, 8, 9, 10, 11, 12"
+  for beat in 1..=9 { drag_across(tab, (beat, 13 - beat), (beat, 13 - beat)) }
+  expect on_ladder(tab) == "12, 11, 10, 9, 8, 7, 6, 5, 4"
+  expect tab.texts(css(".pad b")).join(", ") == on_ladder(tab)
+  expect tab.texts(css(".pad .letter")).join("") == "LKJHGFDSA"
+  pads = tab.bounding_boxes(css(".pad"))
+  for i, bar in tab.bounding_boxes(css(".bar")) {
+    expect pads[i].y < bar.y + bar.height / 2.0 < pads[i].y + pads[i].height
+  }
+}

@@ -1,4 +1,5 @@
 import test_tabs { BrowserTab, css, open_tab, wait }
+import ./notation { notes }
 import ./playing { Silence, on_ladder, send, send_and_skip }
 import ./speaker { Speaker }
 
@@ -84,4 +85,35 @@ test "a winning call neither adds an answer nor hides one" {
   expect answer_counts(tab) == [1, 1, 1]
   tab.click("Skip ahead")
   expect answer_counts(tab) == [1, 1, 1]
+}
+
+test "each of five herders has their own hints, and their own answer to hear again" {
+  tab = open_tab("/?evening=3")
+  send_and_skip(tab, "9 9 9")
+  names = ["Vreni", "Ueli", "Ladina", "Sepp", "Odile"]
+  for name in names { tab.click("Hint about {name}") }
+  expect tab.texts(css(".about")) == [
+    "Listens to the rhythm",
+    "Listens to how a call begins",
+    "Listens to how far each note is from the next",
+    "Listens to how a call ends",
+    "Listens to the shape of the whole call",
+  ]
+
+  for name in names { tab.click("Reveal {name}’s taste") }
+  expect tab.texts(css(".about")) == [
+    "Wants three 1-beat notes in a row",
+    "Wants a start on 4 or 5",
+    "Wants a leap of 5 rungs or more",
+    "Wants an ending on 4 or 5",
+    "Wants an arch: only up, and then only down",
+  ]
+
+  answers = ["5 8 10 8-- 6", "4 5 6--- 6", "10--- 6 10 5--- 8", "8 10--- 6--- 4", "7- 11 9--- 6"]
+  for i, name in names {
+    tab.click("{name}’s answer 1")
+    heard = Speaker.play.calls.last() else panic("nothing was played")
+    expect heard.args.tones.map(tone => (tone.harmonic, tone.length))
+      == notes(answers[i]).map(note => (note.harmonic, 360 * note.beats))
+  }
 }

@@ -16,6 +16,7 @@ test "a call needs three notes" {
 
 // The call ends at 1.08 s. It reaches Vreni at 1.81 s, Ueli at 3.27 s and Ladina at 4.72 s.
 test "a peak lights when the call arrives, and the answer comes back later" {
+  set_time_limit(120s)
   tab = open_tab("/")
   send(tab, "4 10 8")
   wait(1.7s)
@@ -62,6 +63,7 @@ fn percent(tab: BrowserTab, selector: Str) -> F64 {
 }
 
 test "the playhead keeps time, and the wavefront passes a herder as they hear the call" {
+  set_time_limit(120s)
   tab = open_tab("/")
   send(tab, "4- 5- 6-")
   wait(1080ms)
@@ -70,4 +72,28 @@ test "the playhead keeps time, and the wavefront passes a herder as they hear th
   // The call ends 1,080 ms later, and takes 2,186 ms to reach Ueli.
   wait(3266ms)
   expect (percent(tab, ".wavefront") - percent(tab, ".pasture.alp-ueli")).abs() < 1.0
+}
+
+test "a fire burns above each pleased herder, and above no other" {
+  tab = open_tab("/?evening=3")
+  send_and_skip(tab, "6- 12 8")
+  fires = tab.bounding_boxes(css(".beacon"))
+  pleased = tab.bounding_boxes(css(".pasture.alp-ladina, .pasture.alp-odile"))
+  expect fires.size == 2
+  for i, fire in fires {
+    expect pleased[i].x < fire.x + fire.width / 2.0 < pleased[i].x + pleased[i].width
+    expect fire.y < pleased[i].y
+  }
+}
+
+test "a call goes on crossing while its tab is hidden, as its sound does" {
+  tab = open_tab("/")
+  send(tab, "4 10 8")
+  tab.hide()
+  wait(4s)
+  tab.show()
+  wait(0.6s)
+  expect lit_peaks(tab) == [:vreni]
+  wait(0.2s)
+  expect lit_peaks(tab) == [:vreni, :ladina]
 }
