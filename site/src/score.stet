@@ -3,7 +3,7 @@
 import ./evening { Alp }
 import ./exchange { Exchange, beat_ms }
 import ./horn { Harmonic, Note }
-import ./score_meaning { has_all_of, is_note, is_part_of }
+import ./score_meaning { has_all_of, has_phrase, is_note, is_part_of }
 
 // Times are in milliseconds. A tone that's from no alp is the player's own.
 pub data Tone { harmonic: Harmonic, starts_at: Int, length: Int, from: Alp? = none }
@@ -42,7 +42,12 @@ pub fn of_exchange(crossing: Exchange) -> List<Tone> {
   }
 
   var tones = of_notes(crossing.call)
-  for reply in crossing.replies {
+  for place, reply in crossing.replies {
+    invariant has_phrase(tones, crossing.call, none, 0)
+    invariant every earlier in crossing.replies[..place] {
+      has_phrase(tones, earlier.answer, earlier.alp, earlier.answered_at)
+    }
+
     tones += of_notes(reply.answer, from: reply.alp, starts_at: reply.answered_at)
   }
 

@@ -31,7 +31,7 @@ pub spec fn is_part_of(tone: Tone, crossing: Exchange) -> Bool {
     or (crossing.tonight.is_won_by(crossing.call) and is_in_chord(tone, crossing))
 }
 
-spec fn has_phrase(tones: [Tone], notes: [Note], from: Alp?, start: Int) -> Bool {
+pub spec fn has_phrase(tones: [Tone], notes: [Note], from: Alp?, start: Int) -> Bool {
   every i in 0..notes.size {
     any tone in tones { is_note(tone, notes, i, from, start) }
   }
