@@ -180,7 +180,14 @@ def check_skipping_ahead():
         assert peak(between(ear, 4, 8)) < SILENCE, "the answers go on after skipping ahead"
 
 
+def check_letting_go():
+    for ear in record(2, [(0, ["KeyG"])])[:2]:
+        assert peak(between(ear, 0.2, 0.3)) > 0.1, "a tapped note is too short to hear"
+        assert peak(between(ear, 1.2, 1.4)) < 0.05, "a note goes on after it's let go"
+
+
 check_winning_call()
 check_every_harmonic_and_every_herder()
 check_mute()
 check_skipping_ahead()
+check_letting_go()

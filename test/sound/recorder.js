@@ -5,10 +5,21 @@ const tracks = 8;
 
 const pause = () => new Promise(resolve => setTimeout(resolve, 50));
 
-async function click(selector) {
+async function find(selector) {
   while (!document.querySelector(selector)) await pause();
-  document.querySelector(selector).click();
+  return document.querySelector(selector);
+}
+
+async function click(selector) {
+  (await find(selector)).click();
   await pause();
+}
+
+async function tap(code) {
+  for (const type of ["keydown", "keyup"]) {
+    (await find("#ladder")).dispatchEvent(new KeyboardEvent(type, { code, bubbles: true }));
+    await pause();
+  }
 }
 
 // The first two tracks are what the player hears. Horns overlap there, so each direction that one
@@ -35,9 +46,9 @@ async function record() {
   tapEachHorn(tape);
 
   // The tape stands still during the clicks, so a slow machine records the same sound.
-  for (const [time, selectors] of steps) {
+  for (const [time, targets] of steps) {
     tape.suspend(time).then(async () => {
-      for (const selector of selectors) await click(selector);
+      for (const target of targets) await (target.startsWith("Key") ? tap : click)(target);
       roll();
     });
   }
