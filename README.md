@@ -15,7 +15,8 @@ It's written in Stet, whose pages are experimental. It has been tried only in Ch
 
 - **Shape a call** of three notes or more, in one breath of twelve beats. Press a rung of the ladder,
   or a key from A to L, and hold it for up to four beats. Drag a note to retune or stretch it.
-- **Send it,** and see which peaks light. The answers come back at the speed of sound.
+- **Send it,** and see which peaks light. The answers come back at the speed of sound. Sending the
+  same call again while it's still being blown does nothing.
 - **Compare a herder's answers.** You get a new one for each call that misses, up to four, and then
   they come round again. Click one to hear it and trace it on the ladder. Each herder has two hints,
   and the help lists all 23 tastes.
@@ -23,39 +24,62 @@ It's written in Stet, whose pages are experimental. It has been tried only in Ch
 
 The shadow climbs with each call. Night falls on the eighth, but nothing is lost by playing on.
 There are a hundred evenings, the same for everyone, and `?evening=7` opens the seventh. The first
-has three herders, the second four and the rest five. Calls that you've sent and hints that you've
-taken are kept in the browser.
+has three herders, the second four and the rest five. Some share a set of tastes, handed to the
+herders in another order. Calls that you've sent and hints that you've taken are kept in the browser.
 
 ## The rules that it keeps
 
 **Every note is a whole-numbered harmonic of the horn.**
-- Proved: a note's pitch is its harmonic's number times 44 Hz. The synthesizer is handed only
-  harmonics, whose type allows 4 to 12.
-- Only tested: the sound that comes out. test/sound.py records a winning call in the built page, and
-  measures its pitches, the closing chord and the level. Nobody has yet judged the sound by ear.
+- Proved: the synthesizer sounds only tones that it was handed, and the pitch that it asks for is the
+  tone's harmonic times 44 Hz. A harmonic's type allows only 4 to 12, and package.stet keeps the
+  browser's audio from every module but synthesizer and voice.
+- The proof stops at `voice.buzz`, the one line that hands that pitch to the browser.
+- Only tested: the sound that comes out. test/sound.py records the built page, each horn by itself
+  as well as all together. It measures all nine harmonics on the player's horn and an answer from
+  each herder, to the nearest half hertz, and also the closing chord and the level.
 
 **A herder lights a peak exactly when the phrase meets that herder's condition.**
 - Proved: a peak is among the lit ones exactly when the latest call has reached its herder and meets
   their taste. The code for each taste agrees with a separate statement of what it means, in
   taste_meaning.stet.
-- Only tested: that those statements match the English on the page, that the page keeps the right
-  time, and that it draws the lit peaks.
+- The proof stops at the list of peaks that are lit at a given time, and says nothing of the English.
+- Only tested: that a taste's words agree with its rule. taste_words.tests judges calls by the words
+  alone, and takes its numbers from them.
+- Only tested: that the page keeps the right time, and shows the lit peaks, their fires and the
+  verdicts. game.tests plays generated evenings on the page, against a plain model.
 
 **An evening's conditions come from one hidden playable phrase, so they can be met together.**
-- Proved: every evening has three to five herders, each listening for a different feature. Its hidden
-  phrase lights every peak. A draft takes any note and any length that fit in the breath, and never
-  outgrows it.
-- Checked whenever a phrase is composed: that it's playable, with three notes or more in one breath.
-- Only tested: that the search for an evening ends, which is tried for all hundred, and that the
-  keys and the pointer edit the draft as they should.
+- Proved: the first evening has three herders, the second four and the rest five, each listening for
+  a different feature. An evening's hidden phrase lights every peak.
+- Proved: a draft takes any note and any length that fit in the breath, and never outgrows it.
+  Retuning, stretching or removing a note leaves the others alone.
+- The proofs stop short of saying that the search for an evening ends. That's tested for all hundred.
+- Checked whenever a phrase is composed or a saved one is read: that it's playable, with three notes
+  or more in one breath.
+- Only tested: that the keys and the pointer edit the draft as they should.
 
 **Answers show what a herder likes, and are delayed by the distance.**
 - Proved: every answer meets its herder's taste, and is due when sound would have gone there and
-  back. None of a herder's four clues would win if it were copied.
+  back. A herder has four different clues, and none would win if it were copied. Calls that miss get
+  them in turn, and a winning call is played back.
+- Proved: the score of what's to be heard has the player's call and each herder's own answer, note
+  for note and on time. It has nothing else but a winning call's chord.
+- The proofs stop at that score, and take it that the search for clues ends.
 - Only tested: that on all hundred evenings the four clues are found and leave just one taste that
-  explains them, and that answers are played and drawn when they're due.
+  explains them, that the page plays the score, and that it draws the answers when they're due.
 
-Hints, the outcome's figures, saving and play in several tabs are only tested.
+**Evenings that people have played stay as they are.**
+- Proved: a call or a hint is added to its own evening in the diary, and changes no other. No change
+  to a diary loses a call. A win is counted at the first call that pleased everyone.
+- The proofs stop at the diary in memory. Saving it, and play in several tabs, are only tested.
+- Only tested: that all hundred evenings have the hidden phrase, the tastes and the answers that
+  site/src/golden/summer.txt records, and that a saved summer is still won on the page.
+
+Muting, skipping ahead and letting go of a note are only tested, in recordings of the real
+synthesizer. Hints and the outcome's words are only tested too.
+
+Nothing checks the picture's colors, such as the glow that the style sheet gives a lit peak, and
+nobody has yet judged the sound by ear.
 
 ## The code
 
@@ -63,14 +87,15 @@ It's all in site/src.
 
 | Part | Files |
 |-|-|
-| The rules, with no vars or views | horn, taste, taste_meaning, composer, evening, repertoire, exchange, score, draft, sitting, diary |
+| The rules, with no vars or views | horn, taste, taste_meaning, composer, evening, repertoire, exchange, score, score_meaning, draft, sitting, diary |
 | State and input | game, shaping, keyboard |
 | Sound | speaker, synthesizer, voice |
 | The picture | valley, landscape, terrain, figures, harmony |
 | The controls | app, call_panel, ladder, notebook, past_calls, sketch, calendar, help |
 
 An evening is worked out from its number, and only calls and hints are saved. So a change to the
-composer or the list of tastes changes the evenings, and one that was won may no longer be.
+composer, the list of tastes or Stet's seeded numbers could undo an evening that someone has won.
+summer.tests fails if one does. Mend the code then, and leave golden/summer.txt as it is.
 
 The page uses Stet's look, icons, dialog, tooltips and shortcuts. The note keys don't go through
 widgets/shortcuts, which hears a key go down but not come up. widgets/toasts is left out, because
