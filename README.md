@@ -33,7 +33,8 @@ herders in another order. Calls that you've sent and hints that you've taken are
 - Proved: the synthesizer sounds only tones that it was handed, and the pitch that it asks for is the
   tone's harmonic times 44 Hz. A harmonic's type allows only 4 to 12, and package.stet keeps the
   browser's audio from every module but synthesizer and voice.
-- The proof stops at `voice.buzz`, the one line that hands that pitch to the browser.
+- The proof runs from `synthesizer.start` to `voice.buzz`, the one line that hands that pitch to the
+  browser. It doesn't cover what's done with the oscillator, and it relies on Stet's model of pages.
 - Only tested: the sound that comes out. test/sound.py records the built page, each horn by itself
   as well as all together. It measures all nine harmonics on the player's horn and an answer from
   each herder, to the nearest half hertz, and also the closing chord and the level.
