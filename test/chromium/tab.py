@@ -1,0 +1,93 @@
+"""Opens the built page in Chromium, and sends it keys and touches as a person's would arrive."""
+import contextlib
+import http.server
+import json
+import os
+import shutil
+import signal
+import subprocess
+import tempfile
+import threading
+import time
+
+
+class Site(http.server.SimpleHTTPRequestHandler):
+    def __init__(self, *args):
+        super().__init__(*args, directory=os.environ["SITE"])
+
+    def log_message(self, *args):
+        pass
+
+
+@contextlib.contextmanager
+def open_tab(address, preamble=""):
+    """The preamble is a script that runs before the page's own."""
+    server = http.server.ThreadingHTTPServer(("127.0.0.1", 0), Site)
+    threading.Thread(target=server.serve_forever, daemon=True).start()
+    chromium = os.environ.get("CHROME_PATH") or shutil.which("chromium")
+    with tempfile.TemporaryDirectory(ignore_cleanup_errors=True) as profile:
+        # Chromium reads its commands from descriptor 3, and replies on 4.
+        browser = subprocess.Popen(
+            ["sh", "-c", 'exec "$@" 3<&0 4>&1 >/dev/null', "sh", chromium, "--headless", "--no-sandbox",
+             "--disable-background-networking", "--remote-debugging-pipe", "--window-size=1280,1100",
+             f"--user-data-dir={profile}"],
+            stdin=subprocess.PIPE, stdout=subprocess.PIPE, stderr=subprocess.DEVNULL, start_new_session=True)
+        try:
+            tab = Tab(browser)
+            tab.command("Page.enable")
+            tab.command("Page.addScriptToEvaluateOnNewDocument", source=preamble)
+            tab.command("Page.navigate", url=f"http://127.0.0.1:{server.server_port}{address}")
+            assert tab.becomes_true("document.querySelector('#ladder')"), "the page didn't open"
+            yield tab
+        finally:
+            os.killpg(browser.pid, signal.SIGKILL)
+            browser.wait()
+            server.shutdown()
+
+
+class Tab:
+    def __init__(self, browser):
+        self.browser, self.session, self.last_id = browser, {}, 0
+        target = self.command("Target.createTarget", url="about:blank")
+        self.session = self.command("Target.attachToTarget", flatten=True, **target)
+
+    def command(self, method, **params):
+        self.last_id += 1
+        message = {"id": self.last_id, "method": method, "params": params, **self.session}
+        self.browser.stdin.write(json.dumps(message).encode() + b"\0")
+        self.browser.stdin.flush()
+        while (reply := self.next_message()).get("id") != self.last_id:
+            pass
+        assert "result" in reply, reply
+        return reply["result"]
+
+    def next_message(self):
+        message = bytearray()
+        while (byte := self.browser.stdout.read(1)) != b"\0":
+            assert byte, "Chromium has stopped"
+            message += byte
+        return json.loads(message)
+
+    def evaluate(self, expression):
+        reply = self.command("Runtime.evaluate", expression=expression, returnByValue=True, awaitPromise=True)
+        assert "exceptionDetails" not in reply, reply
+        return reply["result"].get("value")
+
+    def becomes_true(self, condition, seconds=30):
+        deadline = time.monotonic() + seconds
+        while not self.evaluate(f"Boolean({condition})"):
+            if time.monotonic() > deadline:
+                return False
+            time.sleep(0.05)
+        return True
+
+    def middle_of(self, selector):
+        query = f"document.querySelector({json.dumps(selector)})"
+        assert self.becomes_true(query), f"the page has no {selector}"
+        box = self.evaluate(f"{query}.getBoundingClientRect().toJSON()")
+        return {"x": box["x"] + box["width"] / 2, "y": box["y"] + box["height"] / 2}
+
+    def tap(self, selector):
+        self.command("Input.dispatchTouchEvent", type="touchStart", touchPoints=[self.middle_of(selector)])
+        time.sleep(0.1)
+        self.command("Input.dispatchTouchEvent", type="touchEnd", touchPoints=[])
