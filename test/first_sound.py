@@ -19,12 +19,28 @@ LISTENER = """
   };
 """
 
+# Coming back to an evening that's won, a player can begin with any control that makes a sound.
+WON_EVENING = """
+  const call = last => [[4, 1], [10, 1], [8, last]].map(([harmonic, beats]) => ({ harmonic, beats }));
+  localStorage.alphorn = JSON.stringify({ sittings: [[1, { calls: [call(1), call(3)] }]] });
+"""
 
-def check_heard(press, target):
-    with open_tab("/", LISTENER) as tab:
+# Enter on the ladder sends the call, and a tap or a click there adds a note.
+CONTROLS = [".pad", "#ladder", ".bar", ".row .primary", ".answers .tile", ".hidden-phrase"]
+
+
+def is_heard(press, control):
+    with open_tab("/", LISTENER + WON_EVENING) as tab:
         assert not tab.evaluate("navigator.userActivation.hasBeenActive"), "sound is allowed already"
-        press(tab, target)
-        assert tab.becomes_true("loudest > 0.05"), f"a first {press.__name__} on {target} makes no sound"
+        press(tab, control)
+        return tab.becomes_true("loudest > 0.05")
 
 
-check_heard(Tab.tap, ".pad")
+silent = [
+    f"{press.__name__} on {control}"
+    for press in (Tab.tap, Tab.click, Tab.enter)
+    for control in CONTROLS
+    # A single note can't take the focus.
+    if (press, control) != (Tab.enter, ".bar") and not is_heard(press, control)
+]
+assert not silent, f"these make no sound when they come first: {silent}"

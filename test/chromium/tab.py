@@ -91,3 +91,14 @@ class Tab:
         self.command("Input.dispatchTouchEvent", type="touchStart", touchPoints=[self.middle_of(selector)])
         time.sleep(0.1)
         self.command("Input.dispatchTouchEvent", type="touchEnd", touchPoints=[])
+
+    def click(self, selector):
+        point = self.middle_of(selector)
+        for kind in ("mousePressed", "mouseReleased"):
+            self.command("Input.dispatchMouseEvent", type=kind, button="left", clickCount=1, **point)
+
+    def enter(self, selector):
+        self.evaluate(f"document.querySelector({json.dumps(selector)}).focus()")
+        key = {"key": "Enter", "code": "Enter", "windowsVirtualKeyCode": 13}
+        self.command("Input.dispatchKeyEvent", type="keyDown", text="\r", **key)
+        self.command("Input.dispatchKeyEvent", type="keyUp", **key)
