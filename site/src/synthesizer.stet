@@ -23,7 +23,13 @@ pub Synthesizer is Speaker {
     if not tones.is_empty() { start(channel, tones) }
   }
 
-  fn release(self, channel: Channel) { fade_out(channel, after: shortest_seconds) }
+  fn release(self, channel: Channel) {
+    fade_out(channel, after: shortest_seconds)
+
+    // A touch allows sound only once the finger lifts, so a visit's first note may still be waiting.
+    wake()
+  }
+
   fn set_muted(self, wants_quiet: Bool) { mute(wants_quiet) }
 }
 
@@ -33,7 +39,7 @@ fn start(channel: Channel, tones: [Tone]) {
   // A browser allows sound only after a click or a key press, so this waits for the first note.
   if @mixer is none and window.supports("AudioContext") { @mixer = new_mixer() }
   Mixer { context, input, .. } = @mixer else return
-  if context.state != :running { wake(context) }
+  wake()
   playing = Playing { fader: GainNode(context), since: context.current_time + 0.02 }
   playing.fader.connect(input)
   for tone in tones { voice.sound(context, tone, playing.since, playing.fader) }
@@ -41,9 +47,11 @@ fn start(channel: Channel, tones: [Tone]) {
 }
 
 // A phone may put the sound to sleep. If it won't wake now, the next note asks again.
-action wake(context: AudioContext) {
+action wake() {
   restart if running
 
+  context = @mixer?.context else return
+  if context.state == :running { return }
   await context.resume() catch _ { return }
 }
 
