@@ -25,7 +25,8 @@ It's written in Stet, whose pages are experimental. It has been tried only in Ch
 The shadow climbs with each call. Night falls on the eighth, but nothing is lost by playing on.
 There are a hundred evenings, the same for everyone, and `?evening=7` opens the seventh. The first
 has three herders, the second four and the rest five. Some share a set of tastes, handed to the
-herders in another order. Calls that you've sent and hints that you've taken are kept in the browser.
+herders in another order. The browser keeps the calls that you've sent, the hints that you've taken
+and each evening's ladder. If two tabs edit the same evening's ladder, the later edit is kept.
 
 ## The rules that it keeps
 

@@ -53,8 +53,11 @@ test "two tabs that play at once keep each other's calls" {
 test "a saved call is refused if the horn couldn't play it" {
   tab = open_tab("/")
   send_and_skip(tab, "4 12 8")
-  saved = tab.stored(:local, "alphorn") else panic("nothing was saved")
-  tab.store(:local, "alphorn", saved.replace("12", "13"))
+  for key in ["alphorn", "alphorn-drafts"] {
+    saved = tab.stored(:local, key) else panic("nothing was saved")
+    tab.store(:local, key, saved.replace("12", "13"))
+  }
+
   tab.reload()
   expect on_ladder(tab) == "" and lit_peaks(tab) == []
 }

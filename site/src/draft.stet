@@ -1,10 +1,13 @@
 // The call that the player is shaping. However it's edited, it stays within one breath.
+import json { Json }
 import ./horn { Harmonic, Note, Phrase, breath_beats, total_beats }
 
 pub type Draft { pub readonly notes: List<Note>, pub readonly cursor: Int }
   claim total_beats(@notes) <= breath_beats
   // The cursor is on the note that edits apply to.
   claim @notes.is_empty() or 0 <= @cursor < @notes.size
+
+pub Draft is Json
 
 pub fn Draft.new() -> Draft { Draft { notes: [], cursor: 0 } }
 

@@ -14,6 +14,10 @@ import ./speaker { Speaker }
 live slot = storage.slot("alphorn", Diary(), on.outside_change: drop_overtaken_call())
 pub live saved = @slot.value
 
+// Each evening's ladder, as it was last edited. If nothing can be saved, the player is told on
+// sending a call, and not at every note.
+live drafts = storage.slot("alphorn-drafts", Map<Int, Draft>(), shows_notice: false)
+
 // This is read once, so that play in another tab can't change which evening this one shows.
 var opening_number = @saved.last_played
 live number = number_in_address() else @opening_number
@@ -60,7 +64,20 @@ task begin_evening {
 
   settle()
   stop_studying()
-  shaping.start_from(@so_far.calls.last().map(call => Draft.from_phrase(call)) else Draft())
+}
+
+task keep_draft {
+  restart on @number
+
+  tonight_number = @number
+  last_sent = @so_far.calls.last().map(call => Draft.from_phrase(call))
+  var kept = @drafts.value.get(tonight_number) else last_sent else Draft()
+  shaping.start_from(kept)
+  loop {
+    await until shaping.call.notes != kept.notes
+    kept = shaping.call
+    @drafts.change(it => it[tonight_number] = kept)
+  }
 }
 
 // If another tab has called on this evening, the call that's sounding here is no longer the latest.

@@ -77,3 +77,25 @@ test "however an evening is left, its ladder is the same on coming back" (steps:
     ladders[night - 1] = on_ladder(tab)
   }
 }
+
+test "tabs keep their own ladders, and each evening's latest edit is saved" {
+  (one, other, elsewhere) = (open_tab("/"), open_tab("/"), open_tab("/?evening=2"))
+  one.key_down("a")
+  elsewhere.key_down("d")
+  wait(400ms)
+  one.key_up("a")
+  elsewhere.key_up("d")
+  other.press("s")
+  expect [one, other, elsewhere].map(on_ladder) == ["4 for 2 beats", "5", "6 for 2 beats"]
+  for tab in [one, other, elsewhere] { tab.reload() }
+  expect [one, other, elsewhere].map(on_ladder) == ["5", "5", "6 for 2 beats"]
+}
+
+test "a saved draft is refused if it outlasts a breath, or its cursor is on no note" {
+  (size, cursor, shown) = each((3, 2, 3), (4, 2, 0), (3, 3, 0))
+  notes = List.filled(size, `{"harmonic":4,"beats":4}`).join(",")
+  tab = open_tab("/")
+  tab.store(:local, "alphorn-drafts", "[[1,\{\"notes\":[{notes}],\"cursor\":{cursor}\}]]")
+  tab.reload()
+  expect tab.count(css(".bar")) == shown
+}
