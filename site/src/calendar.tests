@@ -77,3 +77,10 @@ test "after the last evening, the summer begins again" {
   tab.click("Next evening")
   expect tab.is_visible("Evening 1")
 }
+
+test "an evening isn't gold while its winning call is still being blown" {
+  tab = open_tab("/")
+  send(tab, "4 10 8--")
+  tab.click("Evening 1")
+  expect tab.texts(css(".won")) == []
+}
