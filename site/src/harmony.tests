@@ -1,4 +1,4 @@
-import test_tabs { css, open_tab, wait }
+import test_tabs { BrowserTab, css, open_tab, wait }
 import ./playing { Silence, lit_peaks, send, send_and_skip }
 import ./speaker { Speaker }
 
@@ -43,4 +43,32 @@ test "night falls with the eighth call, and the evening can still be won" {
   for _ in 0..misses { send_and_skip(tab, "4 4 4") }
   send_and_skip(tab, "4 10 8--")
   expect tab.is_visible(words)
+}
+
+fn signs_of_a_win(tab: BrowserTab) -> List<Bool> {
+  [
+    tab.count(css(".peak:not(.lit)")) == 0,
+    tab.count(css(".outcome")) == 1,
+    tab.count(css(".waves")) == 1,
+    tab.has_text(css(".about"), "Wants"),
+    tab.count(css(".evenings .won[aria-current=true]")) == 1,
+    tab.name_of(css(".evenings [aria-current=true]")).ends_with(", lit"),
+  ]
+}
+
+test "every sign of a win comes when the call reaches the farthest herder, and none sooner" {
+  set_time_limit(120s)
+  (night, call, arrival) = each(
+    (1, "4 10 8--", 1800ms + 3644ms),
+    (2, "12 4 5--", 1800ms + 5102ms),
+    (3, "4 11 5", 1080ms + 6559ms),
+  )
+  tab = open_tab("/?evening={night}")
+  tab.set_frame_rate(20)
+  send(tab, call)
+  tab.click("Evening {night}")
+  for second in 0..=9 {
+    expect signs_of_a_win(tab) == List.filled(6, 1s * second >= arrival)
+    wait(1s)
+  }
 }
