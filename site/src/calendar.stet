@@ -21,7 +21,7 @@ view Calendar(on.close) {
     </p>
     <div class="evenings">
       for number in 1..=summer_evenings {
-        is_won = game.saved.is_won(number)
+        is_won = game.is_won(number)
         <button
           class="plain"
           class.won={is_won}

@@ -12,7 +12,7 @@ import ./sitting { Sitting }
 import ./speaker { Speaker }
 
 live slot = storage.slot("alphorn", Diary(), on.outside_change: drop_overtaken_call())
-pub live saved = @slot.value
+live saved = @slot.value
 
 // Each evening's ladder, as it was last edited. If nothing can be saved, the player is told on
 // sending a call, and not at every note.
@@ -48,6 +48,10 @@ pub live judged_calls: List<Phrase> = if @latest is none or @is_heard_by_all {
 }
 
 pub live triumph = Sitting { ..@so_far, calls: @judged_calls }.triumph(@tonight)
+
+pub fn is_won(which: EveningNumber) -> Bool {
+  if which == @number { @triumph is not none } else { @saved.is_won(which) }
+}
 
 // The shadow takes five seconds to climb after each call.
 pub live dusk = {
