@@ -1,5 +1,5 @@
-import test_tabs { open_tab, wait }
-import ./playing { Silence, blow, lit_peaks, on_ladder }
+import test_tabs { css, open_tab, wait }
+import ./playing { Silence, blow, lit_peaks, on_ladder, send_and_skip }
 import ./speaker { Speaker }
 
 with test_tabs, Speaker = Silence {}
@@ -72,4 +72,13 @@ test "a held note is let go on leaving the tab" {
   wait(2s)
   tab.show()
   expect on_ladder(tab) == "4"
+}
+
+test "the keys that clear the ladder remove a tracing, even if there are no notes" {
+  tab = open_tab("/")
+  send_and_skip(tab, "4 5 6")
+  tab.click("Clear")
+  tab.click("Ladina’s answer 1")
+  tab.press_in(css("#ladder"), "shift+backspace")
+  expect tab.count(css(".traced")) == 0
 }
