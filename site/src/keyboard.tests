@@ -82,3 +82,25 @@ test "the keys that clear the ladder remove a tracing, even if there are no note
   tab.press_in(css("#ladder"), "shift+backspace")
   expect tab.count(css(".traced")) == 0
 }
+
+test "a command's keys do what its button does, whatever is on the ladder" {
+  set_time_limit(120s)
+  (keys, button) = each(
+    ("enter", "Call across the valley"),
+    ("backspace", "Remove note"),
+    ("shift+backspace", "Clear"),
+  )
+  (notes, is_tracing) = (each("", "7", "7 8 9"), each(false, true))
+  (by_key, by_button) = (open_tab("/"), open_tab("/", browser: "other"))
+  for tab in [by_key, by_button] {
+    tab.set_frame_rate(4)
+    send_and_skip(tab, "4 5 6")
+    tab.click("Clear")
+    blow(tab, notes)
+    if is_tracing { tab.click("Ladina’s answer 1") }
+  }
+
+  by_key.press_in(css("#ladder"), keys)
+  if by_button.is_enabled(button) { by_button.click(button) }
+  expect by_key.texts(css(".desk")) == by_button.texts(css(".desk"))
+}
