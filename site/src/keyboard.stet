@@ -42,16 +42,25 @@ pub fn run_command(event: KeyEvent) {
 }
 
 fn obey(order: Order) {
-  note = shaping.call.chosen() else return
   match order {
     :send => call_panel.send()
     :earlier => shaping.choose(shaping.call.cursor - 1)
     :later => shaping.choose(shaping.call.cursor + 1)
-    :higher => shaping.retune(min(note.harmonic + 1, horn.highest))
-    :lower => shaping.retune(max(note.harmonic - 1, horn.lowest))
-    :longer => shaping.resize(note.beats + 1)
-    :shorter => shaping.resize(note.beats - 1)
+    :higher => raise(1)
+    :lower => raise(-1)
+    :longer => lengthen(1)
+    :shorter => lengthen(-1)
     :remove => shaping.remove_note()
     :clear => call_panel.clear()
   }
+}
+
+fn raise(rungs: Int) {
+  note = shaping.call.chosen() else return
+  shaping.retune((note.harmonic + rungs).clamp(horn.lowest, horn.highest))
+}
+
+fn lengthen(beats: Int) {
+  note = shaping.call.chosen() else return
+  shaping.resize(note.beats + beats)
 }
