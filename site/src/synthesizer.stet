@@ -37,6 +37,10 @@ pub Synthesizer is Speaker {
 fn start(channel: Channel, tones: [Tone]) {
   claim before voice.sound(_, tone, _, _) { tones.has(tone) }
 
+  // Each is sounded once, unless the browser has no audio.
+  claim before voice.sound(_, tone, _, _) { tones.get(voice.sound.calls.size) == tone }
+  claim if @mixer is not none { voice.sound.calls.size == tones.size }
+
   // A browser allows sound only after a click or a key press, so this waits for the first note.
   if @mixer is none and window.supports("AudioContext") { @mixer = new_mixer() }
   Mixer { context, input, .. } = @mixer else return

@@ -10,6 +10,7 @@ const tail_seconds = 0.6
 
 pub fn sound(context: AudioContext, tone: Tone, zero: F64, output: GainNode) {
   claim before buzz(_, hertz) { hertz == F64(44 * tone.harmonic) }
+  claim buzz.calls.size == 1
 
   start = zero + F64(tone.starts_at) / 1000.0
   end = start + F64(tone.length) / 1000.0
