@@ -114,8 +114,13 @@ pub fn Exchange.reply_from(self, alp: Alp) -> Reply? {
 
 // A winning call is followed by a chord, which is held for a while after the last answer.
 pub fn Exchange.ends_at(self) -> Int {
+  spec answers_end = result - (if @tonight.is_won_by(@call) { 4000 } else { 0 })
   claim every reply in @replies {
-    reply.answered_at + horn.total_beats(reply.answer) * beat_ms <= result
+    reply.answered_at + horn.total_beats(reply.answer) * beat_ms <= answers_end
+  }
+
+  claim any reply in @replies {
+    reply.answered_at + horn.total_beats(reply.answer) * beat_ms == answers_end
   }
 
   claim result <= long_after

@@ -3,7 +3,7 @@
 import ./evening { Alp }
 import ./exchange { Exchange, beat_ms }
 import ./horn { Harmonic, Note }
-import ./score_meaning { has_all_of, has_phrase, is_note, is_part_of }
+import ./score_meaning { has_all_of, has_chord, has_phrase, is_note, is_part_of }
 
 // Times are in milliseconds. A tone that's from no alp is the player's own.
 pub data Tone { harmonic: Harmonic, starts_at: Int, length: Int, from: Alp? = none }
@@ -22,6 +22,7 @@ pub fn of_notes(notes: [Note], from: Alp? = none, starts_at: Int = 0) -> List<To
 
 pub fn of_exchange(crossing: Exchange) -> List<Tone> {
   claim has_all_of(result, crossing)
+  claim if crossing.tonight.is_won_by(crossing.call) { has_chord(result, crossing) }
   claim every tone in result { is_part_of(tone, crossing) }
 
   // Nothing is played twice, and a chord has a note for each horn.

@@ -22,6 +22,23 @@ pub spec fn has_all_of(tones: [Tone], crossing: Exchange) -> Bool {
   }
 }
 
+// The player holds the root, and each herder a higher note of the chord than the one before.
+pub spec fn has_chord(tones: [Tone], crossing: Exchange) -> Bool {
+  end = crossing.ends_at()
+  is_held(tones, 4, none, end) and every reply in crossing.replies {
+    is_held(tones, [5, 6, 8, 10, 12][Int(reply.alp)], reply.alp, end)
+  }
+}
+
+spec fn is_held(tones: [Tone], harmonic: Int, from: Alp?, end: Int) -> Bool {
+  any tone in tones {
+    tone.from == from
+      and tone.harmonic == harmonic
+      and tone.length >= 4000
+      and tone.starts_at + tone.length == end
+  }
+}
+
 // Nothing else is heard, apart from the chord after a winning call.
 pub spec fn is_part_of(tone: Tone, crossing: Exchange) -> Bool {
   is_in_phrase(tone, crossing.call, none, 0)
