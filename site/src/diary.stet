@@ -51,5 +51,7 @@ spec fn differs_only_on(number: EveningNumber, now: Diary, was: Diary) -> Bool {
 }
 
 pub fn Diary.is_won(self, number: EveningNumber) -> Bool {
+  claim result == any call in @sitting(number).calls { Evening(number).is_won_by(call) }
+
   @sittings.get(number) is some(played) and played.triumph(Evening(number)) is not none
 }

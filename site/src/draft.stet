@@ -43,6 +43,7 @@ pub fn Draft.add(edit self, harmonic: Harmonic) -> Bool {
 
 pub fn Draft.choose(edit self, index: Int) {
   claim @notes == old @notes
+  claim @cursor == if @notes.get(index) is none { old @cursor } else { index }
 
   if 0 <= index < @notes.size { @cursor = index }
 }

@@ -95,6 +95,9 @@ pub fn Exchange.lit_alps(self, now: Int) -> List<Alp> {
     }
   }
 
+  // The page counts these, so none is listed twice.
+  claim every later in 0..result.size { not result[..later].has(result[later]) }
+
   var alps = List<Alp>()
   for place, reply in @replies {
     if @is_lit(place, now) { alps.push(reply.alp) }

@@ -29,6 +29,7 @@ pub fn Sitting.triumph(self, tonight: Evening) -> Triumph? {
   claim (result is not none) == any call in @calls { tonight.is_won_by(call) }
   claim if result is some(won) {
     1 <= won.calls <= @calls.size
+      and won.hints == @hints.size
       and tonight.is_won_by(@calls[won.calls - 1])
       and every earlier in @calls[..won.calls - 1] { not tonight.is_won_by(earlier) }
   }
