@@ -1,4 +1,5 @@
 """Opens the built page in Chromium, and sends it keys and touches as a person's would arrive."""
+import base64
 import contextlib
 import http.server
 import json
@@ -9,6 +10,7 @@ import subprocess
 import tempfile
 import threading
 import time
+import zlib
 
 
 class Site(http.server.SimpleHTTPRequestHandler):
@@ -81,11 +83,20 @@ class Tab:
             time.sleep(0.05)
         return True
 
-    def middle_of(self, selector):
+    def box_of(self, selector):
         query = f"document.querySelector({json.dumps(selector)})"
         assert self.becomes_true(query), f"the page has no {selector}"
-        box = self.evaluate(f"{query}.getBoundingClientRect().toJSON()")
+        return self.evaluate(f"{query}.getBoundingClientRect().toJSON()")
+
+    def middle_of(self, selector):
+        box = self.box_of(selector)
         return {"x": box["x"] + box["width"] / 2, "y": box["y"] + box["height"] / 2}
+
+    def color_at(self, x, y):
+        pixel = {"x": round(x), "y": round(y), "width": 1, "height": 1, "scale": 1}
+        png = base64.b64decode(self.command("Page.captureScreenshot", clip=pixel)["data"])
+        # The picture's only row has a byte for its filter, and then red, green and blue.
+        return rows_of(png)[1:4]
 
     def tap(self, selector):
         self.command("Input.dispatchTouchEvent", type="touchStart", touchPoints=[self.middle_of(selector)])
@@ -102,3 +113,13 @@ class Tab:
         key = {"key": "Enter", "code": "Enter", "windowsVirtualKeyCode": 13}
         self.command("Input.dispatchKeyEvent", type="keyDown", text="\r", **key)
         self.command("Input.dispatchKeyEvent", type="keyUp", **key)
+
+
+def rows_of(png):
+    packed, at = b"", 8
+    while at < len(png):
+        size = int.from_bytes(png[at:at + 4], "big")
+        if png[at + 4:at + 8] == b"IDAT":
+            packed += png[at + 8:at + 8 + size]
+        at += size + 12
+    return zlib.decompress(packed)
