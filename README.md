@@ -11,10 +11,36 @@ with a call that has it. Find one phrase that pleases them all, and the whole ra
 
 It's written in Stet, whose pages are experimental. It has been tried only in Chromium.
 
+## Questions for the owner
+
+The spec leaves these open. Each says what the page does today, and what it could do instead.
+
+1. **May a new call cut in on one that's still crossing?** It may, and that works like skipping
+   ahead: the first call's verdicts and answers are listed at once, and never heard. If it was a
+   winner, "You lit the whole range" shows over dark peaks, with no chord. Calls could wait instead.
+2. **Should herders know of a win before the farthest has heard it?** The nearest begins to play a
+   winning call back up to five seconds before then. They could all wait, or answer with a clue.
+3. **Should every evening be a different puzzle?** These share a set of tastes, so the same calls
+   win them: 14/31/58, 20/63/67/92, 23/95, 44/86, 45/55/90 and 50/94. Drawing ten of them afresh
+   would undo the wins that people have saved on those.
+4. **Must play outlast a crash?** A browser that's killed loses its latest saves, up to a minute's
+   worth. Stet's `:unsent` storage keeps them, but the diary would have to move to a key that older
+   builds can't read.
+5. **Should a damaged diary be salvaged?** If any of it can't be read, the whole summer starts over
+   without a word, and the old text is kept under "alphorn.unread". The page never writes such a
+   diary. It could say what happened, and keep the evenings that it can read.
+6. **Should there be an undo?** Clearing the ladder, or taking up a past call, discards unsent notes.
+7. **Does a hint count if it's taken while the winning call is crossing?** It does. To leave it out,
+   the diary would have to save when each was taken.
+8. **Should a reload keep the evening and the mute?** An address with no `?evening=` opens the one
+   that was last called on, in any tab, and sound always starts on. Putting the evening in the
+   address would keep it, but a bookmark would then no longer follow the player through the summer.
+
 ## How to play
 
 - **Shape a call** of three notes or more, in one breath of twelve beats. Press a rung of the ladder,
-  or a key from A to L, and hold it for up to four beats. Drag a note to retune or stretch it.
+  or a key from A to L, and hold it for up to four beats. Drag a note to retune or stretch it. On a
+  touch screen, a visit's first note sounds as the finger lifts, which is when a browser allows it.
 - **Send it,** and see which peaks light. The answers come back at the speed of sound. Sending the
   same call again while it's still being blown does nothing.
 - **Compare a herder's answers.** You get a new one for each call that misses, up to four, and then
@@ -31,14 +57,16 @@ and each evening's ladder. If two tabs edit the same evening's ladder, the later
 ## The rules that it keeps
 
 **Every note is a whole-numbered harmonic of the horn.**
-- Proved: the synthesizer sounds only tones that it was handed, and the pitch that it asks for is the
-  tone's harmonic times 44 Hz. A harmonic's type allows only 4 to 12, and package.stet keeps the
-  browser's audio from every module but synthesizer and voice.
+- Proved: the synthesizer gives the horn's voice just the tones that it was handed, each once, and
+  the voice asks for the tone's harmonic times 44 Hz. A harmonic's type allows only 4 to 12, and
+  package.stet keeps the browser's audio from every module but synthesizer and voice.
 - The proof runs from `synthesizer.start` to `voice.buzz`, the one line that hands that pitch to the
-  browser. It doesn't cover what's done with the oscillator, and it relies on Stet's model of pages.
+  browser. It doesn't cover what's done with the oscillator, or stop those two modules from making
+  another at any pitch, and it relies on Stet's model of pages.
 - Only tested: the sound that comes out. test/sound.py records the built page, each horn by itself
   as well as all together. It measures all nine harmonics on the player's horn and an answer from
   each herder, to the nearest half hertz, and also the closing chord and the level.
+  test/first_sound.py listens for a visit's first sound, by finger, mouse and keyboard.
 
 **A herder lights a peak exactly when the phrase meets that herder's condition.**
 - Proved: a peak is among the lit ones exactly when the latest call has reached its herder and meets
@@ -48,7 +76,8 @@ and each evening's ladder. If two tabs edit the same evening's ladder, the later
 - Only tested: that a taste's words agree with its rule. taste_words.tests judges calls by the words
   alone, and takes its numbers from them.
 - Only tested: that the page keeps the right time, and shows the lit peaks, their fires and the
-  verdicts. game.tests plays generated evenings on the page, against a plain model.
+  verdicts. game.tests plays generated evenings on the page, against a plain model. test/glow.py
+  looks at the color of each mountain, lit and dark.
 
 **An evening's conditions come from one hidden playable phrase, so they can be met together.**
 - Proved: the first evening has three herders, the second four and the rest five, each listening for
@@ -65,23 +94,27 @@ and each evening's ladder. If two tabs edit the same evening's ladder, the later
   back. A herder has four different clues, and none would win if it were copied. Calls that miss get
   them in turn, and a winning call is played back.
 - Proved: the score of what's to be heard has the player's call and each herder's own answer, note
-  for note and on time. It has nothing else but a winning call's chord.
+  for note and on time. It has nothing else but a winning call's chord, in which each horn holds its
+  own note until four seconds after the last answer.
 - The proofs stop at that score, and take it that the search for clues ends.
 - Only tested: that on all hundred evenings the four clues are found and leave just one taste that
   explains them, that the page plays the score, and that it draws the answers when they're due.
 
 **Evenings that people have played stay as they are.**
-- Proved: a call or a hint is added to its own evening in the diary, and changes no other. No change
-  to a diary loses a call. A win is counted at the first call that pleased everyone.
-- The proofs stop at the diary in memory. Saving it, and play in several tabs, are only tested.
+- Proved: a call or a hint is added to its own evening in the diary, and changes no other. None of
+  a diary's methods loses a call. An evening is won exactly when one of its calls pleased everyone,
+  and the win is counted at the first that did.
+- The proofs stop at the diary in memory, and don't keep game.stet from saving another in its place.
+  Saving it, keeping each evening's ladder and play in several tabs are only tested.
 - Only tested: that all hundred evenings have the hidden phrase, the tastes and the answers that
   site/src/golden/summer.txt records, and that a saved summer is still won on the page.
 
 Muting, skipping ahead and letting go of a note are only tested, in recordings of the real
 synthesizer. Hints and the outcome's words are only tested too.
 
-Nothing checks the picture's colors, such as the glow that the style sheet gives a lit peak, and
-nobody has yet judged the sound by ear.
+The claims about breath and timing count beats with the code's own `total_beats`, which is only
+tested. Nothing checks the picture's colors apart from the peaks' glow, and nobody has yet judged the
+sound by ear.
 
 ## The code
 

@@ -26,8 +26,7 @@ pub Synthesizer is Speaker {
   fn release(self, channel: Channel) {
     fade_out(channel, after: shortest_seconds)
 
-    // A touch allows sound only once the finger lifts, so a visit's first note may still be
-    // waiting.
+    // A touch allows sound only once the finger lifts, so the first note may still be waiting.
     wake()
   }
 
