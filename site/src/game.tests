@@ -11,7 +11,7 @@ with test_tabs, Speaker = Silence {}
 const frame_ms = 250
 const an_hour_ms = 3_600_000
 
-data Model { evening: Evening, calls: List<Phrase> = [], ms_since_call: Int = 0 }
+data Model { evening: Evening, ladder: Phrase, calls: List<Phrase> = [], ms_since_call: Int = 0 }
 
 data Screen {
   peaks: List<Alp>,
@@ -21,6 +21,8 @@ data Screen {
   answers_noted: List<Int>,
   admirers: List<Text>,
   is_won: Bool,
+  can_send: Bool,
+  says_to_wait: Bool,
 }
 
 fn duration_ms(call: Phrase) -> Int { 360 * call.sum(note => note.beats) }
@@ -28,6 +30,12 @@ fn one_way_ms(herder: Herder) -> Int { [728, 2186, 3644, 5102, 6559][Int(herder.
 
 fn Model.call(self) -> Phrase { @calls[@calls.size - 1] }
 fn Model.misses(self) -> Int { @calls.count(call => not @wins(call)) }
+
+// This is negative once every answer has arrived.
+fn Model.ms_to_wait(self) -> Int {
+  call = @calls.last() else return -an_hour_ms
+  duration_ms(call) + 2 * one_way_ms(@evening.herders[@evening.herders.size - 1]) - @ms_since_call
+}
 
 fn Model.wins(self, call: Phrase) -> Bool {
   @evening.herders.all(herder => herder.taste.is_met_by(call))
@@ -75,6 +83,8 @@ fn Model.screen(self, answers: [Phrase], ms_ago: Int) -> Screen {
     }),
     admirers: judged.map(call => @admirers(call)),
     is_won: judged.any(call => @wins(call)),
+    can_send: @ms_to_wait() + ms_ago <= 0,
+    says_to_wait: @ms_to_wait() + ms_ago > 0,
   }
 }
 
@@ -87,6 +97,8 @@ fn read_screen(tab: BrowserTab, herders: [Herder]) -> Screen {
     answers_noted: herders.map(herder => tab.count(css(".alp-{herder.alp.name} .tile"))),
     admirers: tab.texts(css(".admirers")),
     is_won: tab.count(css(".outcome")) == 1,
+    can_send: tab.is_enabled("Call across the valley"),
+    says_to_wait: tab.has_text(css(".panel .row"), "skip ahead"),
   }
 }
 
@@ -104,30 +116,35 @@ fn Model.expect_on(self, tab: BrowserTab) {
   }
 }
 
+fn Model.pass(edit self, ms: Int) {
+  wait(1ms * ms)
+  @ms_since_call += ms
+}
+
 // Clicks would move these tests to Chromium, which is many times slower.
-fn send_by_keys(tab: BrowserTab, call: Phrase) {
+fn Model.shape(edit self, tab: BrowserTab, call: Phrase) {
   tab.press_in(css("#ladder"), "shift+backspace")
   for note in call {
     key = ["a", "s", "d", "f", "g", "h", "j", "k", "l"][note.harmonic - 4]
     tab.key_down(key)
-    if note.beats > 1 { wait(360ms * note.beats - 300ms) }
+    if note.beats > 1 { @pass(360 * note.beats - 300) }
     tab.key_up(key)
   }
 
-  tab.press("enter")
+  @ladder = call
 }
 
-fn Model.send_from(edit self, tab: BrowserTab, call: Phrase) {
-  if @calls.last() == call {
-    // A call that's sent again while it's still being blown counts only once.
-    is_double_press = @ms_since_call < duration_ms(call)
-    if not is_double_press { wait(1ms * frame_ms) }
-    tab.press_in(css("#ladder"), "enter")
-    if is_double_press { return }
-  } else {
-    send_by_keys(tab, call)
+fn Model.send_from(edit self, tab: BrowserTab) {
+  // The page learns that the wait is over at its next frame.
+  if -frame_ms < @ms_to_wait() <= 0 { @pass(frame_ms) }
+  (diary, sounds) = (tab.stored(:local, "alphorn"), Speaker.play.calls.size)
+  tab.press_in(css("#ladder"), "enter")
+  if @ms_to_wait() > 0 {
+    expect tab.stored(:local, "alphorn") == diary and Speaker.play.calls.size == sounds
+    return
   }
 
+  call = copy @ladder
   @calls.push(call)
   @ms_since_call = 0
   heard = Speaker.play.calls.last_where(play => play.args.channel == :valley)?.args.tones else []
@@ -143,27 +160,26 @@ fn Model.send_from(edit self, tab: BrowserTab, call: Phrase) {
 }
 
 type Seconds = Int where 1 <= it <= 8
-type Step = call(Phrase) | win | listen(Seconds) | skip_ahead | reload
-type Steps = List<Step> where it.size <= 6
+type Step = call(Phrase) | win | send_again | listen(Seconds) | skip_ahead | escape | reload
+type Steps = List<Step> where it.size <= 8
 
 fn play_out(evening_number: EveningNumber, first: Phrase, steps: [Step]) {
   tab = open_tab("/?evening={evening_number}")
   tab.set_frame_rate(1000 / frame_ms)
-  var model = Model { evening: Evening(evening_number) }
-  model.send_from(tab, first)
-  for step in steps {
+  var model = Model { evening: Evening(evening_number), ladder: first }
+  for step in [Step.call(first)] + steps {
     match step {
-      :call(call) => model.send_from(tab, call)
-      :win => model.send_from(tab, copy model.evening.hidden)
-      :listen(seconds) => {
-        wait(1s * seconds)
-        model.ms_since_call += 1000 * seconds
-      }
+      :call(call) => model.shape(tab, call)
+      :win => model.shape(tab, copy model.evening.hidden)
+      :send_again => {}
+      :listen(seconds) => model.pass(1000 * seconds)
       :skip_ahead => if tab.count(css(".skip")) == 1 { tab.press_in(css(".skip"), "enter") }
+      :escape => tab.press_in(css("#ladder"), "escape")
       :reload => tab.reload()
     }
 
-    if step is :skip_ahead | :reload { model.ms_since_call = an_hour_ms }
+    if step is :call(_) | :win | :send_again { model.send_from(tab) }
+    if step is :skip_ahead | :escape | :reload { model.ms_since_call = an_hour_ms }
     model.expect_on(tab)
   }
 }
@@ -178,7 +194,13 @@ test "five herders follow the model second by second, through a miss and through
   play_out(3, phrase(each("4 10 8", "9- 7 5", "4 11 5")), List.filled(20, Step.listen(1)))
 }
 
-test "the same call counts twice only once the first has been blown to its end" {
+test "a player who keeps pressing Enter follows the model, with three herders, four or five" {
   set_time_limit(120s)
-  play_out(1, phrase("4 4 4"), [:win, :win, :listen(4), :win, :skip_ahead])
+  (night, call) = each((1, "4 10 8--"), (2, "7 7 7"), (3, "4 11 5"))
+  play_out(night, phrase(call), List.filled(16, [Step.listen(1), :send_again]).flat_map(it => it))
+}
+
+test "the same call counts twice only once the first has been answered" {
+  set_time_limit(120s)
+  play_out(1, phrase("4 4 4"), [:escape, :win, :win, :listen(4), :win, :listen(4), :win, :escape])
 }
