@@ -15,9 +15,6 @@ It's written in Stet, whose pages are experimental. It has been tried only in Ch
 
 The spec leaves these open. Each says what the page does today, and what it could do instead.
 
-1. **May a new call cut in on one that's still crossing?** It may, and that works like skipping
-   ahead: the first call's verdicts and answers are listed at once, and never heard. If it was a
-   winner, "You lit the whole range" shows over dark peaks, with no chord. Calls could wait instead.
 2. **Should herders know of a win before the farthest has heard it?** The nearest begins to play a
    winning call back up to five seconds before then. They could all wait, or answer with a clue.
 3. **Should every evening be a different puzzle?** These share a set of tastes, so the same calls
@@ -41,8 +38,11 @@ The spec leaves these open. Each says what the page does today, and what it coul
 - **Shape a call** of three notes or more, in one breath of twelve beats. Press a rung of the ladder,
   or a key from A to L, and hold it for up to four beats. Drag a note to retune or stretch it. On a
   touch screen, a visit's first note sounds as the finger lifts, which is when a browser allows it.
-- **Send it,** and see which peaks light. The answers come back at the speed of sound. Sending the
-  same call again while it's still being blown does nothing.
+- **Send it,** and see which peaks light. The answers come back at the speed of sound. Until the
+  farthest herder's has arrived, sending does nothing, though you can shape the next call, take hints
+  and hear earlier answers. After that, a new call cuts short whatever is still sounding.
+- **Skip ahead,** by its button or by Escape on the ladder, to end the wait. A reload, a change of
+  evening or another tab's call on this evening ends it too.
 - **Compare a herder's answers.** You get a new one for each call that misses, up to four, and then
   they come round again. Click one to hear it and trace it on the ladder. Each herder has two hints,
   and the help lists all 23 tastes.
@@ -99,6 +99,13 @@ and each evening's ladder. If two tabs edit the same evening's ladder, the later
 - The proofs stop at that score, and take it that the search for clues ends.
 - Only tested: that on all hundred evenings the four clues are found and leave just one taste that
   explains them, that the page plays the score, and that it draws the answers when they're due.
+
+**No verdict, answer or sign of a win shows before its sound could have crossed,** unless the player
+skips ahead, reloads, changes evening or calls from another tab.
+- Proved: the wait after a call lasts exactly until the farthest herder's answer is due, and by then
+  every herder has heard the call and answered it.
+- Only tested: that the page sends nothing during that wait, and shows nothing early. game.tests
+  sends calls at all sorts of moments, and compares the page with its model.
 
 **Evenings that people have played stay as they are.**
 - Proved: a call or a hint is added to its own evening in the diary, and changes no other. None of

@@ -27,18 +27,31 @@ pub view CallPanel() {
       <button class="ghost" disabled={is_empty and game.studied is none} on.click={clear()}>
         "Clear"
       </button>
-      <button class="primary end" disabled={shaping.call.phrase() is none} on.click={send()}>
-        <Icon name={icons.mountain}/>"Call across the valley"
-      </button>
+      <SendButton/>
     </div>
   </section>
 }
 
+// Pressing the button disables it, so it hands the focus to the ladder.
+view SendButton() {
+  <p id="wait" role="status">
+    if game.is_waiting { "Answers are coming. Wait, or skip ahead." }
+  </p>
+  <button
+    class="primary end"
+    aria-describedby="wait"
+    disabled={game.is_waiting or shaping.call.phrase() is none}
+    on.click={
+      send()
+      Window.focus("ladder")
+    }
+  >
+    <Icon name={icons.mountain}/>"Call across the valley"
+  </button>
+}
+
 pub fn send() {
-  if shaping.call.phrase() is some(phrase) {
-    shaping.let_go()
-    game.send(phrase)
-  }
+  if shaping.call.phrase() is some(phrase) { game.send(phrase) }
 }
 
 pub fn clear() {

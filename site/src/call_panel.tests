@@ -73,3 +73,67 @@ test "Escape on the ladder ends the wait" {
   tab.click("Skip ahead")
   expect tab.is_visible("In 2 calls and with no hints, before nightfall.")
 }
+
+test "the wait is ended by skipping, a reload, another evening, or another tab's call on this one" {
+  (tab, other) = (open_tab("/?evening=1"), open_tab("/?evening=1"))
+  playing.send(tab, "4 10 8")
+  expect tab.is_disabled("Call across the valley")
+  expect tab.texts(css("#wait")) == ["Answers are coming. Wait, or skip ahead."]
+  match each(0..4) {
+    0 => tab.press_in("Skip ahead", "enter")
+    1 => tab.reload()
+    2 => {
+      tab.click("Evening 1")
+      tab.click("Go to evening 2")
+      tab.back()
+    }
+    else => playing.send(other, "4 5 6")
+  }
+
+  expect tab.is_enabled("Call across the valley") and not tab.has_text(css("#wait"), "Wait")
+}
+
+test "the player can go on with everything else during the wait, and none of it ends the wait" {
+  (tab, other) = (open_tab("/"), open_tab("/?evening=2"))
+  playing.send_and_skip(tab, "4 4 4")
+  playing.send(tab, "4 10 8")
+  tab.click("Hint about Ueli")
+  tab.click("Ladina’s answer 1")
+  expect Speaker.play.calls.last()?.args.tones.map(tone => tone.harmonic) == [9, 12, 10, 6]
+  playing.send(other, "7 7 7")
+
+  // Enter leaves a held note to grow, and the tracing where it is.
+  tab.key_down("s")
+  tab.press("enter")
+  wait(400ms)
+  tab.key_up("s")
+  expect on_ladder(tab) == "4, 10, 8, 5 for 2 beats" and tab.count(css(".traced")) == 4
+  expect tab.is_visible("Listens to how a call ends")
+
+  // This Escape belongs to the help.
+  tab.click("How to play")
+  expect tab.has_text(css(".shortcuts"), "Skip ahead") and tab.has_text(css(".shortcuts"), "Esc")
+  tab.press("escape")
+  expect tab.is_disabled("Call across the valley") and tab.count(css(".admirers")) == 1
+}
+
+test "the keys still work after the button has been pressed" {
+  tab = open_tab("/")
+  blow(tab, "4 10 8")
+  tab.press_in("Call across the valley", "enter")
+  tab.press("escape")
+  expect lit_peaks(tab) == [:vreni, :ladina]
+}
+
+test "the words about the wait fit in the window with the buttons, and move none of them" {
+  (width, height) = each((1366, 650), (1000, 620), (1280, 800), (390, 800))
+  tab = open_tab("/?evening=3")
+  tab.resize(width, height)
+  blow(tab, "4 10 8")
+  buttons = tab.bounding_boxes(css(".panel .row button"))
+  tab.press("enter")
+  words = tab.bounding_box(css("#wait"))
+  expect tab.bounding_boxes(css(".panel .row button")) == buttons
+  expect (buttons + [words]).all(box => box.y + box.height <= F64(height))
+  expect not buttons.any(box => box.overlaps(words))
+}

@@ -146,6 +146,20 @@ pub fn Exchange.is_heard_by_all(self, now: Int) -> Bool {
   @replies.all(reply => now >= reply.heard_at)
 }
 
+// The valley has room for one call at a time, so the next has to wait for the last answer.
+pub fn Exchange.is_awaited(self, now: Int) -> Bool {
+  spec farthest = @tonight.herders[@tonight.herders.size - 1].alp
+  claim result == (now < horn.total_beats(@call) * beat_ms + 2 * (farthest.meters * 1000 / 343))
+
+  // A call that's sent afterward has nothing left to give away.
+  claim result or every reply in @replies { now >= reply.heard_at and now >= reply.answered_at }
+
+  // Skipping ahead always ends the wait.
+  claim if now >= long_after { not result }
+
+  @replies.any(reply => now < reply.answered_at)
+}
+
 pub fn Exchange.is_harmony(self, now: Int) -> Bool {
   claim result == every place in 0..@replies.size { @is_lit(place, now) }
   claim result == (@is_heard_by_all(now) and @tonight.is_won_by(@call))

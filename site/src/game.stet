@@ -38,6 +38,7 @@ pub live lit: List<Alp> = @latest?.lit_alps(@now) else []
 pub live is_blowing = @latest is some(latest) and @now < exchange.length_ms(latest.call)
 pub live is_heard_by_all = @latest?.is_heard_by_all(@now) else false
 pub live is_harmony = @latest?.is_harmony(@now) else false
+pub live is_waiting = @latest?.is_awaited(@now) else false
 pub live is_echoing = carry.running
 
 // This leaves out a call that's still crossing, so that its verdicts aren't given away early.
@@ -115,8 +116,8 @@ pub fn stop_studying() {
 }
 
 pub fn send(call: Phrase) {
-  // Pressing twice shouldn't spend two calls' worth of daylight.
-  if @is_blowing and @so_far.calls.last() == call { return }
+  if @is_waiting { return }
+  shaping.let_go()
   tonight_number = @number
   @slot.change(it => it.add_call(tonight_number, call))
   @calls_when_sent = @so_far.calls.size

@@ -44,7 +44,8 @@ view Instructions() {
       <b>"Send it. "</b>"Each herder listens for one thing, and lights a peak if your call has it."
     </li>
     <li>
-      <b>"Listen. "</b>"Every answer has what its herder likes. What do Vreni’s have in common?"
+      <b>"Listen. "</b>
+      "Every answer has what its herder likes. What do Vreni’s have in common? You can call again once the last has arrived, or skip ahead."
     </li>
     <li>
       <b>"Please them all at once. "</b>

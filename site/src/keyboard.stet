@@ -2,16 +2,18 @@
 // focus, so that they don't take the arrows and Enter from the rest of the page.
 import widgets/shortcuts { Command }
 import ./call_panel
+import ./game
 import ./horn { Harmonic }
 import ./shaping
 
 // These are places on the keyboard, so they stay in a row whatever its layout.
 const home_row = ["A", "S", "D", "F", "G", "H", "J", "K", "L"]
 
-pub type Order = send | earlier | later | higher | lower | longer | shorter | remove | clear
+pub type Order = send | skip | earlier | later | higher | lower | longer | shorter | remove | clear
 
 pub const commands: List<Command<Order>> = [
   Command { id: :send, label: "Send the call", keys: "enter" },
+  Command { id: :skip, label: "Skip ahead", keys: "escape" },
   Command { id: :earlier, label: "Choose the note before", keys: "left" },
   Command { id: :later, label: "Choose the note after", keys: "right" },
   Command { id: :higher, label: "Raise it", keys: "up" },
@@ -44,6 +46,7 @@ pub fn run_command(event: KeyEvent) {
 fn obey(order: Order) {
   match order {
     :send => call_panel.send()
+    :skip => game.settle()
     :earlier => shaping.choose(shaping.call.cursor - 1)
     :later => shaping.choose(shaping.call.cursor + 1)
     :higher => raise(1)

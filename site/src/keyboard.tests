@@ -55,11 +55,13 @@ test "the browser's own shortcuts blow no notes" {
   expect on_ladder(tab) == ""
 }
 
-test "holding Enter down sends just one call" {
+test "holding Enter down sends just one call, even when the wait is over" {
   tab = open_tab("/")
+  tab.set_frame_rate(4)
   blow(tab, "4 5 6")
   tab.key_down("enter")
-  wait(2s)
+  wait(9s)
+  expect tab.is_enabled("Call across the valley")
   tab.key_repeat("enter")
   wait(6s)
   expect tab.is_visible("Take up call 1") and not tab.is_visible("Take up call 2")

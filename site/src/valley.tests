@@ -35,12 +35,15 @@ test "a peak lights when the call arrives, and the answer comes back later" {
   expect tab.count(css(".bubble")) == 0 and not tab.is_visible("Skip ahead")
 }
 
-test "the peaks follow the latest call alone, even if it cuts in on another" {
+test "the peaks follow the latest call alone, even if it cuts the last answer short" {
   set_time_limit(120s)
   tab = open_tab("/")
   tab.set_frame_rate(4)
   send(tab, "4 10 8")
-  wait(2s)
+
+  // Ladina's answer begins at 8.4 s, and lasts until 12.7 s.
+  wait(9s)
+  expect lit_peaks(tab) == [:vreni, :ladina] and tab.count(css(".alp-ladina .bubble")) == 1
   send(tab, "4 5 6--")
   expect lit_peaks(tab) == []
   wait(6s)

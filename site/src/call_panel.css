@@ -1,0 +1,11 @@
+#wait { flex: 1; margin: 0; color: var(--muted-foreground); font-size: 0.75rem; line-height: 1.2; text-align: right }
+
+/* A narrow desk has no room for both these words and the buttons' own. */
+@media (62rem < width <= 76rem) {
+  .wide-only { display: none }
+}
+
+/* On a phone they go under the button, so that it doesn't move when they appear. */
+@media (max-width: 36rem) {
+  #wait { order: 1; flex-basis: 100% }
+}
