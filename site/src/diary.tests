@@ -62,3 +62,66 @@ test "a damaged ladder loses no other evening's" {
   tab.visit("/?evening=1")
   expect on_ladder(tab) == "4, 5" and saved(tab, "alphorn-drafts.unread") == damaged
 }
+
+// Each of these spoils an evening's text. After the last five, the diary isn't even JSON.
+table Harm         | from: Str      | to: Str {
+  off_the_horn     | `"harmonic":7` | `"harmonic":13`
+  too_long         | `"beats":4`    | `"beats":5`
+  out_of_breath    | `"beats":1`    | `"beats":4`
+  too_few_notes    | `{"harmonic":7,"beats":4},{"harmonic":8,"beats":4},` | ""
+  unknown_herder   | "ueli"         | "heidi"
+  wrong_type       | `["ueli"]`     | "3"
+  blanked          | `["ueli"]`     | "null"
+  misspelled_calls | "calls"        | "cills"
+  misspelled_beats | `"beats":4`    | `"beets":4`
+  letter_for_note  | `"harmonic":7` | `"harmonic":x`
+  lost_quote       | `"calls"`      | `"calls`
+  lost_opening     | "[["           | "["
+  lost_closing     | "]]"           | "]"
+  extra_closing    | `"beats":4}`   | `"beats":4}]]`
+}
+
+// The last note tells the evenings apart.
+fn entry(night: Int) -> Text {
+  held = `{"harmonic":7,"beats":4},{"harmonic":8,"beats":4},{"harmonic":9,"beats":2}`
+  "[{night},\{\"calls\":[[{held},\{\"harmonic\":{4 + night},\"beats\":1\}]],\"hints\":[\"ueli\"]\}]"
+}
+
+fn diary_of(last_played: Int, entries: [Text]) -> Text {
+  "\{\"last_played\":{last_played},\"sittings\":[{entries.join(",")}]\}"
+}
+
+data Night { harm: Harm? }
+type Nights = List<Night> where 1 <= it.size <= 5
+
+test "however evenings are damaged, the rest are kept exactly and the lost are named" (
+  nights: Nights,
+  last: Size,
+) {
+  set_time_limit(120s)
+  var all = List<Text>(), whole = List<Text>(), lost = List<Int>()
+  for index, night in nights {
+    text = entry(index + 1)
+    all.push(if night.harm is some(harm) { text.replace(harm.from, harm.to) } else { text })
+    if night.harm is none { whole.push(text) } else { lost.push(index + 1) }
+  }
+
+  last_played = last % nights.size + 1
+  tab = open_blank_tab()
+  tab.store(:local, "alphorn", diary_of(last_played, all))
+  tab.visit("/")
+  expect tab.is_visible("Evening {if lost.has(last_played) { 1 } else { last_played }}")
+  named = notices(tab).join(" ").replace(",", "").words().list().filter_map(word => word.to_int())
+  expect named == lost and notices(tab).size == min(lost.size, 1)
+
+  // A call on some other evening saves all that the page has kept.
+  tab.visit("/?evening=9")
+  for key in ["a", "a", "a", "enter"] { tab.press(key) }
+  note = `{"harmonic":4,"beats":1}`
+  called = "[9,\{\"calls\":[[{note},{note},{note}]],\"hints\":[]\}]"
+  expect saved(tab, "alphorn") == diary_of(9, whole + [called])
+  expect tab.stored(:local, "alphorn.unread")
+    == if lost.is_empty() { none } else { some(diary_of(last_played, all)) }
+  tab.reload()
+  expect notices(tab) == []
+}
