@@ -23,9 +23,6 @@ The spec leaves these open. Each says what the page does today, and what it coul
 4. **Must play outlast a crash?** A browser that's killed loses its latest saves, up to a minute's
    worth. Stet's `:unsent` storage keeps them, but the diary would have to move to a key that older
    builds can't read.
-5. **Should a damaged diary be salvaged?** If any of it can't be read, the whole summer starts over
-   without a word, and the old text is kept under "alphorn.unread". The page never writes such a
-   diary. It could say what happened, and keep the evenings that it can read.
 6. **Should there be an undo?** Clearing the ladder, or taking up a past call, discards unsent notes.
 7. **Does a hint count if it's taken while the winning call is crossing?** It does. To leave it out,
    the diary would have to save when each was taken.
@@ -53,6 +50,14 @@ There are a hundred evenings, the same for everyone, and `?evening=7` opens the 
 has three herders, the second four and the rest five. Some share a set of tastes, handed to the
 herders in another order. The browser keeps the calls that you've sent, the hints that you've taken
 and each evening's ladder. If two tabs edit the same evening's ladder, the later edit is kept.
+
+If the saved diary is damaged, every evening that can be read in full is kept, and any other starts
+afresh, with no calls or hints. Nothing is guessed or repaired. If the evening last played can't be
+read, evening 1 opens, and if no evenings can be found in the text, the summer starts over. A notice
+says what was lost, on each visit until a call or a hint is saved. That save first copies the damaged
+text to "alphorn.unread", or "alphorn.unread.2" and so on, and saves nothing if there's no room. A
+page that was open before the damage keeps what it had. A damaged ladder goes back to its evening's
+last call, without a notice.
 
 ## The rules that it keeps
 
@@ -116,6 +121,15 @@ skips ahead, reloads, changes evening or calls from another tab.
 - Only tested: that all hundred evenings have the hidden phrase, the tastes and the answers that
   site/src/golden/summer.txt records, and that a saved summer is still won on the page.
 
+**Damage to one evening's saved play never costs another, and every diary saved so far reads as
+before.**
+- Proved: once the text has been split into entries, each one that can be read is kept as it is,
+  unless another gives a different account of the same evening. Nothing else is kept. If an entry is
+  dropped, there's a notice to show.
+- Only tested: splitting the text, reading each entry, the notice's words, and setting the text
+  aside. diary.tests opens generated damage on the page. salvage.tests tries slips and cuts at every
+  character of a diary, and reads generated diaries back.
+
 Muting, skipping ahead and letting go of a note are only tested, in recordings of the real
 synthesizer. Hints and the outcome's words are only tested too.
 
@@ -129,7 +143,7 @@ It's all in site/src.
 
 | Part | Files |
 |-|-|
-| The rules, with no vars or views | horn, taste, taste_meaning, composer, evening, repertoire, exchange, score, score_meaning, draft, sitting, diary |
+| The rules, with no vars or views | horn, taste, taste_meaning, composer, evening, repertoire, exchange, score, score_meaning, draft, sitting, diary, entries, salvage |
 | State and input | game, shaping, keyboard |
 | Sound | speaker, synthesizer, voice |
 | The picture | valley, landscape, terrain, figures, harmony |
@@ -139,6 +153,6 @@ An evening is worked out from its number, and only calls and hints are saved. So
 composer, the list of tastes or Stet's seeded numbers could undo an evening that someone has won.
 summer.tests fails if one does. Mend the code then, and leave golden/summer.txt as it is.
 
-The page uses Stet's look, icons, dialog, tooltips and shortcuts. The note keys don't go through
-widgets/shortcuts, which hears a key go down but not come up. widgets/toasts is left out, because
-verdicts are clues and have to stay on the screen.
+The page uses Stet's look, icons, dialog, tooltips, shortcuts and toasts. The note keys don't go
+through widgets/shortcuts, which hears a key go down but not come up. Verdicts aren't toasts, because
+they're clues and have to stay on the screen.

@@ -1,5 +1,6 @@
 // Alphorn Across the Valley: find the one call that pleases every herder.
 import icons { Icon }
+import widgets/toasts
 import widgets/tooltips
 import ./calendar { EveningPicker }
 import ./call_panel { CallPanel }
@@ -34,6 +35,7 @@ view Page() {
       <Notebook/>
       <PastCalls/>
     </div>
+    <toasts.ToastList/>
     <tooltips.Tooltips/>
   </main>
 }

@@ -23,6 +23,10 @@ spec fn keeps_calls(was: Diary, now: Diary) -> Bool {
 
 pub fn Diary.new() -> Diary { Diary {} }
 
+pub fn Diary.of(last_played: EveningNumber, take sittings: Map<Int, Sitting>) -> Diary {
+  Diary { last_played, sittings }
+}
+
 pub fn Diary.sitting(self, number: EveningNumber) -> Sitting {
   @sittings.get(number) else Sitting {}
 }

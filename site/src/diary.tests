@@ -8,7 +8,9 @@ fn saved(tab: BrowserTab, key: Str) -> Text {
   tab.stored(:local, key) else panic("nothing is saved as {key}")
 }
 
-fn notices(tab: BrowserTab) -> List<Text> { tab.texts(css(".toast")) }
+fn notices(tab: BrowserTab) -> List<Text> {
+  tab.texts(css(".toast")).map(it => it.replace(" ×", ""))
+}
 
 // Changes the first 7 that's saved under this key to a 13, which the horn can't play.
 fn damage_a_seven(tab: BrowserTab, key: Str) -> Text {
@@ -124,4 +126,41 @@ test "however evenings are damaged, the rest are kept exactly and the lost are n
     == if lost.is_empty() { none } else { some(diary_of(last_played, all)) }
   tab.reload()
   expect notices(tab) == []
+}
+
+test "damage that comes while the page is open costs nothing that it knew, or that can be read" {
+  tab = open_blank_tab()
+  tab.store(:local, "alphorn", diary_of(1, [entry(1), entry(2)]))
+  tab.visit("/")
+
+  // The page never hears of evenings 3 and 4 until they come with the damage.
+  damaged =
+    diary_of(4, [entry(1), entry(2).replace("7", "13"), entry(3), entry(4).replace("7", "13")])
+  tab.store(:local, "alphorn", damaged)
+  tab.click(each("Hint about Vreni", "Call across the valley"))
+  expect notices(tab) == ["Your saved play on evening 4 couldn’t be read, so it starts afresh."]
+  expect saved(tab, "alphorn").ends_with(",{entry(2)},{entry(3)}]\}")
+  expect saved(tab, "alphorn.unread") == damaged
+}
+
+test "two tabs that open the same damage keep each other's calls, and set it aside once" {
+  (one, other) = (open_blank_tab(), open_blank_tab())
+  damaged = diary_of(1, [entry(1), entry(2).replace("7", "13")])
+  one.store(:local, "alphorn", damaged)
+  for tab in [one, other] { tab.visit("/") }
+  send_and_skip(one, "4 4 4")
+  send_and_skip(other, "5 5 5")
+  expect one.count(css(".admirers")) == 3 and notices(one).size == 1 and notices(other).size == 1
+  expect one.stored_keys(:local) == ["alphorn", "alphorn-drafts", "alphorn.unread"]
+  expect saved(one, "alphorn.unread") == damaged
+}
+
+test "a damaged diary is left as it is if there's no room to set it aside, and play goes on" {
+  tab = open_blank_tab()
+  damaged = diary_of(1, [entry(1), entry(2).replace("7", "13")])
+  tab.store(:local, "alphorn", damaged)
+  tab.set_storage_full(true)
+  tab.visit("/")
+  for call in ["4 4 4", "5 5 5"] { send_and_skip(tab, call) }
+  expect tab.count(css(".admirers")) == 3 and saved(tab, "alphorn") == damaged
 }

@@ -1,22 +1,28 @@
 // The state of the evening, and the clock that carries a call across the valley.
 import router
 import storage
-import ./diary { Diary }
+import widgets/toasts
 import ./draft { Draft }
 import ./evening { Alp, Evening, EveningNumber }
 import ./exchange { long_after }
 import ./horn { Phrase }
+import ./salvage { Salvage }
 import ./score
 import ./shaping
 import ./sitting { Sitting }
 import ./speaker { Speaker }
 
-live slot = storage.slot("alphorn", Diary(), on.outside_change: drop_overtaken_call())
+// While a slot's text is damaged, it uses its default, and its next save sets that text aside. So
+// the default is whatever can be salvaged.
+var salvaged = salvage_diary()
+var salvaged_drafts = salvage.of_drafts(Storage.get(:local, "alphorn-drafts") else "")
+
+live slot = storage.slot("alphorn", @salvaged.diary, from_text: salvage.whole_diary, on.outside_change: drop_overtaken_call())
 live saved = @slot.value
 
 // Each evening's ladder, as it was last edited. If nothing can be saved, the player is told on
 // sending a call, and not at every note.
-live drafts = storage.slot("alphorn-drafts", Map<Int, Draft>(), shows_notice: false)
+live drafts = storage.slot("alphorn-drafts", @salvaged_drafts, shows_notice: false)
 
 // This is read once, so that play in another tab can't change which evening this one shows.
 var opening_number = @saved.last_played
@@ -64,6 +70,25 @@ fn number_in_address() -> EveningNumber? { EveningNumber.of(try router.query("ev
 
 pub fn go_to(other: EveningNumber) { router.push("?evening={other}") }
 
+fn salvage_diary() -> Salvage {
+  Storage.get(:local, "alphorn").map(text => salvage.of_diary(text)) else Salvage {}
+}
+
+// If damage comes while the page is open, the slot goes on with what it had, and saving that would
+// lose what another tab has played since. After a failed save, though, the slot has the later play.
+fn mend_before_saving() {
+  @slot.read_again()
+  if not @slot.is_unreadable or @slot.has_failed { return }
+  @salvaged = salvage_diary().over(@saved)
+  @slot.set(@salvaged.diary)
+}
+
+task report_loss {
+  restart on @salvaged.notice()
+
+  if @salvaged.notice() is some(words) { toasts.show(words, kind: :warning, duration: 0s) }
+}
+
 task begin_evening {
   restart on @number
 
@@ -100,6 +125,7 @@ pub fn answers_heard(from: Alp) -> Int {
 
 pub fn take_hint(about: Alp) {
   tonight_number = @number
+  mend_before_saving()
   @slot.change(it => it.add_hint(tonight_number, about))
 }
 
@@ -119,6 +145,7 @@ pub fn send(call: Phrase) {
   if @is_waiting { return }
   shaping.let_go()
   tonight_number = @number
+  mend_before_saving()
   @slot.change(it => it.add_call(tonight_number, call))
   @calls_when_sent = @so_far.calls.size
   stop_studying()

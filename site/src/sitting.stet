@@ -1,4 +1,5 @@
 // What the player has done on one evening. Everything else is worked out from this.
+import json { Json }
 import ./evening { Alp, Evening }
 import ./exchange { Exchange }
 import ./horn { Phrase }
@@ -9,6 +10,8 @@ pub const calls_of_daylight = 8
 
 // A herder is listed once for each hint that was taken about them.
 pub data Sitting { calls: List<Phrase> = [], hints: List<Alp> = [] }
+
+pub Sitting is Json
 
 pub type Insight = nothing | feature | taste
 
