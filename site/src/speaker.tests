@@ -1,4 +1,4 @@
-import test_tabs { open_tab }
+import test_tabs { BrowserTab, open_tab }
 import ./evening { Alp }
 import ./playing { Silence, send, send_and_skip }
 
@@ -60,6 +60,22 @@ test "the sound can be turned off and on" {
   tab.click("Mute")
   tab.click("Mute")
   expect Speaker.set_muted.calls.map(call => call.args.is_muted) == [true, false]
+}
+
+// Whether the button shows the mute, and whether the speaker was last told to keep it.
+fn mute_of(tab: BrowserTab, since_call: Int) -> (Bool, Bool) {
+  told = Speaker.set_muted.calls[since_call..].last()?.args.is_muted else false
+  (tab.attribute("Mute", "aria-pressed") == "true", told)
+}
+
+test "a reload keeps the mute, and then keeps the sound" {
+  tab = open_tab("/")
+  for is_muted in [true, false] {
+    tab.click("Mute")
+    opened_at = Speaker.set_muted.calls.size
+    tab.reload()
+    expect mute_of(tab, opened_at) == (is_muted, is_muted)
+  }
 }
 
 test "a retuned note is heard at its new pitch" {
