@@ -27,6 +27,7 @@ WON_EVENING = """
 
 # Enter on the ladder sends the call, and a tap or a click there adds a note.
 CONTROLS = [".pad", "#ladder", ".bar", ".row .primary", ".answers .tile", ".hidden-phrase"]
+MUTE = '[aria-label="Mute"]'
 
 
 def is_heard(press, control):
@@ -36,6 +37,22 @@ def is_heard(press, control):
         return tab.becomes_true("loudest > 0.05")
 
 
+def check_opening_muted():
+    with open_tab("/", LISTENER + WON_EVENING) as tab:
+        tab.click(MUTE)
+        tab.reload()
+        for control in CONTROLS:
+            tab.click(control)
+        assert not tab.becomes_true("loudest > 0", seconds=2), "a page that opens muted makes a sound"
+        tab.click(MUTE)
+        tab.click(".hidden-phrase")
+        assert tab.becomes_true("loudest > 0.05"), "a page that opens muted can't be unmuted"
+        tab.reload()
+        tab.click(".pad")
+        assert tab.becomes_true("loudest > 0.05"), "a reload mutes the page again"
+
+
+check_opening_muted()
 silent = [
     f"{press.__name__} on {control}"
     for press in (Tab.tap, Tab.click, Tab.enter)

@@ -78,6 +78,49 @@ test "a reload keeps the mute, and then keeps the sound" {
   }
 }
 
+type Step = toggle | reload | reopen | fill_storage
+type Steps = List<Step> where it.size <= 6
+
+test "a visit opens with the last mute that could be saved, and the button always works" (
+  steps: Steps,
+) {
+  set_time_limit(120s)
+  var tab = open_tab("/")
+  var is_muted = false, saved = false, is_full = false, opened_at = 0
+  for step in steps + [:reopen] {
+    expect mute_of(tab, opened_at) == (is_muted, is_muted)
+    if step is :reload | :reopen {
+      (is_muted, opened_at) = (saved, Speaker.set_muted.calls.size)
+    }
+
+    match step {
+      :toggle => {
+        tab.press_in("Mute", "enter")
+        is_muted = not is_muted
+        if not is_full { saved = is_muted }
+      }
+      :reload => tab.reload()
+      :reopen => {
+        tab.close()
+        tab = open_tab("/?evening=2")
+      }
+      :fill_storage => is_full = true
+    }
+
+    tab.set_storage_full(is_full)
+  }
+
+  expect mute_of(tab, opened_at) == (is_muted, is_muted)
+}
+
+test "a tab keeps its own mute until it's reloaded" {
+  (one, other) = (open_tab("/"), open_tab("/"))
+  one.click("Mute")
+  expect other.attribute("Mute", "aria-pressed") == "false" and Speaker.set_muted.calls.size == 1
+  other.reload()
+  expect mute_of(other, 1) == (true, true)
+}
+
 test "a retuned note is heard at its new pitch" {
   tab = open_tab("/")
   tab.press("a")

@@ -83,6 +83,11 @@ class Tab:
             time.sleep(0.05)
         return True
 
+    def reload(self):
+        self.evaluate("window.isStale = true")
+        self.command("Page.reload")
+        assert self.becomes_true("!window.isStale && document.querySelector('#ladder')"), "the page didn't reload"
+
     def box_of(self, selector):
         query = f"document.querySelector({json.dumps(selector)})"
         assert self.becomes_true(query), f"the page has no {selector}"
