@@ -51,6 +51,9 @@ has three herders, the second four and the rest five. Some share a set of tastes
 herders in another order. The browser keeps the calls that you've sent, the hints that you've taken
 and each evening's ladder. If two tabs edit the same evening's ladder, the later edit is kept.
 
+The mute is kept from one visit to the next, and a first visit has sound on. Each open tab keeps its
+own, and a new one starts with the latest. If nothing can be saved, muting lasts for that visit.
+
 If the saved diary is damaged, every evening that can be read in full is kept, and any other starts
 afresh, with no calls or hints. Nothing is guessed or repaired. If the evening last played can't be
 read, evening 1 opens, and if no evenings can be found in the text, the summer starts over. A notice
@@ -130,8 +133,8 @@ before.**
   aside. diary.tests opens generated damage on the page. salvage.tests tries slips and cuts at every
   character of a diary, and reads generated diaries back.
 
-Muting, skipping ahead and letting go of a note are only tested, in recordings of the real
-synthesizer. Hints and the outcome's words are only tested too.
+Muting, opening muted, skipping ahead and letting go of a note are only tested, by listening to the
+real synthesizer. Hints and the outcome's words are only tested too.
 
 The claims about breath and timing count beats with the code's own `total_beats`, which is only
 tested. Nothing checks the picture's colors apart from the peaks' glow, and nobody has yet judged the

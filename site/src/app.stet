@@ -1,5 +1,6 @@
 // Alphorn Across the Valley: find the one call that pleases every herder.
 import icons { Icon }
+import storage
 import widgets/toasts
 import widgets/tooltips
 import ./calendar { EveningPicker }
@@ -40,11 +41,19 @@ view Page() {
   </main>
 }
 
+live saved_mute = storage.slot("alphorn-muted", false, shows_notice: false)
+
 view MuteButton() {
-  var is_muted = false
+  // This is read once, so that another tab can't make this one sound.
+  var is_muted = @saved_mute.value
+
+  task open_muted {
+    if @is_muted { Speaker.set_muted(true) }
+  }
 
   fn toggle() {
     @is_muted = not @is_muted
+    @saved_mute.set(@is_muted)
     Speaker.set_muted(@is_muted)
   }
 

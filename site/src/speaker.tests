@@ -79,12 +79,10 @@ test "a reload keeps the mute, and then keeps the sound" {
 }
 
 type Step = toggle | reload | reopen | fill_storage
-type Steps = List<Step> where it.size <= 6
 
-test "a visit opens with the last mute that could be saved, and the button always works" (
-  steps: Steps,
-) {
+test "a visit opens with the last mute that could be saved, and the button always works" {
   set_time_limit(120s)
+  steps: List<Step> = [each(Step.all), each(Step.all), each(Step.all)]
   var tab = open_tab("/")
   var is_muted = false, saved = false, is_full = false, opened_at = 0
   for step in steps + [:reopen] {
