@@ -1,4 +1,4 @@
-import test_tabs { BrowserTab, css, open_tab, wait }
+import test_tabs { BoundingBox, BrowserTab, css, open_tab, wait }
 import ./playing { Silence, lit_peaks, send, send_and_skip }
 import ./speaker { Speaker }
 
@@ -70,5 +70,43 @@ test "every sign of a win comes when the call reaches the farthest herder, and n
   for second in 0..=9 {
     expect signs_of_a_win(tab) == List.filled(6, 1s * second >= arrival)
     wait(1s)
+  }
+}
+
+// Names each thing in the valley that the outcome or the header covers.
+fn collisions(tab: BrowserTab) -> List<Text> {
+  var found = List<Text>()
+  for cover in [".outcome", "h1, .aim, main > header button"] {
+    boxes = tab.bounding_boxes(css(cover))
+    for part in [".pasture > svg", ".pasture > span", ".beacon", ".skip"] {
+      for index, box in tab.bounding_boxes(css(part)) {
+        // A fire flickers up by an eighth of its height.
+        reach = if part == ".beacon" { box.height / 8.0 } else { 0.0 }
+        tallest = BoundingBox { ..box, y: box.y - reach, height: box.height + reach }
+        if boxes.any(other => other.overlaps(tallest)) { found.push("{cover} on {part} {index}") }
+      }
+    }
+  }
+
+  found
+}
+
+// The answers are still sounding, so Skip ahead is there too.
+fn open_won(night: Int, call: Str) -> BrowserTab {
+  tab = open_tab("/?evening={night}")
+  tab.set_reduced_motion(true)
+  tab.set_frame_rate(1)
+  send(tab, call)
+  wait(12s)
+  tab
+}
+
+test "a win on a laptop or a phone covers no herder, name or fire" {
+  set_time_limit(120s)
+  tab = open_won(3, "4 11 5")
+  for (width, height) in [(1366, 650), (1000, 620), (1280, 800), (390, 800)] {
+    tab.resize(width, height)
+    expect tab.texts(css(".pasture > span")) == ["Vreni", "Ueli", "Ladina", "Sepp", "Odile"]
+    expect (width, collisions(tab)) == (width, [])
   }
 }
