@@ -1,4 +1,6 @@
 import test_tabs { BoundingBox, BrowserTab, css, open_tab, wait }
+import ./evening { Evening }
+import ./notation { written }
 import ./playing { Silence, lit_peaks, send, send_and_skip }
 import ./speaker { Speaker }
 
@@ -108,5 +110,19 @@ test "a win on a laptop or a phone covers no herder, name or fire" {
     tab.resize(width, height)
     expect tab.texts(css(".pasture > span")) == ["Vreni", "Ueli", "Ladina", "Sepp", "Odile"]
     expect (width, collisions(tab)) == (width, [])
+  }
+}
+
+// The first two evenings space their herders differently, and no summit is higher than the 54th's.
+// The widths include both sides of each change in the layout.
+test "nothing in the valley is covered, whatever the window's size and the evening's mountains" {
+  set_time_limit(120s)
+  night = each(1, 2, 54)
+  tab = open_won(night, written(Evening(night).hidden))
+  for width in [320, 390, 768, 769, 880, 992, 993, 1100, 1280, 1366, 1600, 1920, 2560] {
+    for height in [400, 720, 800, 1200] {
+      tab.resize(width, height)
+      expect (width, height, collisions(tab)) == (width, height, [])
+    }
   }
 }
