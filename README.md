@@ -137,8 +137,9 @@ Muting, opening muted, skipping ahead and letting go of a note are only tested, 
 real synthesizer. Hints and the outcome's words are only tested too.
 
 The claims about breath and timing count beats with the code's own `total_beats`, which is only
-tested. Nothing checks the picture's colors apart from the peaks' glow, and nobody has yet judged the
-sound by ear.
+tested. That the outcome and the header cover no herder, name or fire is only tested, in windows
+from 320 to 2,560 pixels wide, with one set of fonts. Nothing checks the picture's colors apart from
+the peaks' glow, and nobody has yet judged the sound by ear.
 
 ## The code
 

@@ -1,15 +1,15 @@
-/* The valley takes whatever height the ladder and the notebook leave. */
-main { position: relative; display: grid; grid-template: clamp(18rem, 100dvh - clamp(23rem, 29vw, 28rem), 38vw) auto / minmax(0, 1fr) }
+/* The valley takes whatever height the header, the ladder and the notebook leave. */
+main { display: grid; grid-template: auto clamp(15rem, 100dvh - clamp(26rem, 29vw + 3rem, 31rem), 38vw - 3rem) auto / minmax(0, 1fr) }
 
 header {
-  position: absolute;
-  inset: 0 0 auto;
+  position: relative;
   z-index: 2;
   display: flex;
   align-items: center;
   gap: 0.15rem;
   --muted-foreground: var(--foreground);
-  padding: 0.7rem var(--gutter);
+  min-height: 3rem;
+  padding: 0.65rem var(--gutter) 0;
 }
 
 h1 { margin: 0 auto 0 0; font-size: 1.6rem; font-weight: 600; line-height: 1 }
@@ -27,13 +27,13 @@ h1 span { font-style: italic; font-weight: 400 }
 }
 
 @media (max-width: 62rem) {
-  main { grid-template-rows: clamp(16.5rem, 45vw, 24rem) auto }
+  main { grid-template-rows: auto clamp(13.5rem, 45vw - 3rem, 21rem) auto }
   .desk { grid-template-columns: minmax(0, 1fr) }
 }
 
 @media (max-width: 48rem) {
   main { grid-template-rows: auto max(13.5rem, 42vw) auto }
-  header { position: static; flex-wrap: wrap; padding-block: 0.5rem }
+  header { flex-wrap: wrap; padding-block: 0.5rem; background: var(--background) }
   h1 { font-size: 1.3rem }
   h1 span { display: block; font-size: 0.95rem }
   .aim { order: 1; flex-basis: 100%; margin: 0.3rem 0 0; font-size: 0.82rem }

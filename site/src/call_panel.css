@@ -1,4 +1,4 @@
-#wait { flex: 1; margin: 0; color: var(--muted-foreground); font-size: 0.75rem; line-height: 1.2; text-align: right }
+#wait { flex: 1; margin: 0; color: var(--muted-foreground); font-size: 0.75rem; line-height: 1.2; text-align: right; text-wrap: balance }
 
 /* A narrow desk has no room for both these words and the buttons' own. */
 @media (62rem < width <= 76rem) {

@@ -1,6 +1,9 @@
 .sky, .night, .land { position: absolute; inset: 0; width: 100%; height: 100% }
-.sky { background: linear-gradient(#36407f, #8a6aa8 24%, #f0a08e 46%, #ffd9a0 62%) }
-.night { background: linear-gradient(#070b22, #161d4a 35%, #3a3673 65%); fill: #eef1ff }
+
+/* The sky stops short of the bottom, or it would show as a hairline under the lake. */
+.sky, .night { top: calc(-1 * var(--sky-above)); height: calc(100% + var(--sky-above) - 2px) }
+.sky { background: linear-gradient(#36407f 3rem, #8a6aa8 calc(100% - 80cqh), #f0a08e calc(100% - 56cqh), #ffd9a0 calc(100% - 38cqh)) }
+.night { box-sizing: border-box; padding-top: var(--sky-above); background: linear-gradient(#070b22 3rem, #161d4a calc(100% - 67cqh), #3a3673 calc(100% - 35cqh)); fill: #eef1ff }
 
 .moon {
   position: absolute;

@@ -1,4 +1,5 @@
-.valley { position: relative; overflow: hidden; container-type: size }
+/* Only the sky reaches up behind the header. */
+.valley { --sky-above: 6rem; position: relative; overflow-x: clip; clip-path: inset(calc(-1 * var(--sky-above)) 0 0); container-type: size }
 
 .player { position: absolute; left: 0; bottom: -1px; width: min(92cqh, 44cqw); color: #d9453c }
 
@@ -15,8 +16,8 @@
 
 .bubble {
   position: absolute;
-  bottom: calc(100% + 0.6rem);
-  width: clamp(4.6rem, min(11cqw, 34cqh), 12rem);
+  bottom: calc(100% + 0.15rem);
+  width: clamp(4.6rem, min(11cqw, 40cqh), 12rem);
   padding: 0.25rem;
   border: 1px solid;
   border-radius: 0.7rem;
@@ -30,7 +31,8 @@
 .player .ring { stroke: #fff0c8; stroke-width: 2 }
 .player, .pasture > svg { overflow: visible }
 
-.beacon { position: absolute; width: clamp(1rem, 1.9cqw, 2.2rem); translate: -50% -84%; animation: appear 0.6s }
+/* A fire has to fit above the highest summit, which is 18% of the way down. */
+.beacon { position: absolute; width: clamp(1rem, min(1.9cqw, 12cqh), 2.2rem); translate: -50% -84%; animation: appear 0.6s }
 .beacon svg { position: relative; display: block; width: 100%; transform-origin: bottom; animation: flicker 0.5s infinite alternate }
 
 .beacon::before {
