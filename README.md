@@ -129,9 +129,9 @@ before.**
 - Proved: once the text has been split into entries, each one that can be read is kept as it is,
   unless another gives a different account of the same evening. Nothing else is kept. If an entry is
   dropped, there's a notice to show.
-- Only tested: splitting the text, reading each entry, the notice's words, and setting the text
-  aside. diary.tests opens generated damage on the page. salvage.tests tries slips and cuts at every
-  character of a diary, and reads generated diaries back.
+- Only tested: splitting the text, reading each entry, the notice's words, setting the text aside,
+  and damage that comes while a page is open. diary.tests opens generated damage on the page.
+  salvage.tests tries slips and cuts at every character of a diary, and reads generated diaries back.
 
 Muting, opening muted, skipping ahead and letting go of a note are only tested, by listening to the
 real synthesizer. Hints and the outcome's words are only tested too.

@@ -17,7 +17,13 @@ import ./speaker { Speaker }
 var salvaged = salvage_diary()
 var salvaged_drafts = salvage.of_drafts(Storage.get(:local, "alphorn-drafts") else "")
 
-live slot = storage.slot("alphorn", @salvaged.diary, from_text: salvage.whole_diary, on.outside_change: drop_overtaken_call())
+live slot = storage.slot(
+  "alphorn",
+  @salvaged.diary,
+  from_text: salvage.whole_diary,
+  on.outside_change: drop_overtaken_call(),
+)
+
 live saved = @slot.value
 
 // Each evening's ladder, as it was last edited. If nothing can be saved, the player is told on

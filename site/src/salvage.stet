@@ -57,6 +57,8 @@ fn is_sound(record: json.Node, names: [Str]) -> Bool {
 }
 
 fn gather(found: [Entry<Sitting>], last_played: Int?) -> Salvage {
+  claim result.diary.sittings == entries.keep(found)
+
   // No play is lost without a word.
   claim every entry in found {
     entry.is_in(result.diary.sittings)
@@ -78,6 +80,7 @@ fn gather(found: [Entry<Sitting>], last_played: Int?) -> Salvage {
     }
   }
 
+  // If the evening last played can't be read, the first one opens.
   last = EveningNumber.of(last_played else 1) else 1
   is_last_lost = lost.has(last) or (has_unnamed_loss and not kept.has(last))
   Salvage { diary: Diary.of(if is_last_lost { 1 } else { last }, kept), lost, has_unnamed_loss }
