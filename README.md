@@ -11,25 +11,6 @@ with a call that has it. Find one phrase that pleases them all, and the whole ra
 
 It's written in Stet, whose pages are experimental. It has been tried only in Chromium.
 
-## Questions for the owner
-
-The spec leaves these open. Each says what the page does today, and what it could do instead.
-
-2. **Should herders know of a win before the farthest has heard it?** The nearest begins to play a
-   winning call back up to five seconds before then. They could all wait, or answer with a clue.
-3. **Should every evening be a different puzzle?** These share a set of tastes, so the same calls
-   win them: 14/31/58, 20/63/67/92, 23/95, 44/86, 45/55/90 and 50/94. Drawing ten of them afresh
-   would undo the wins that people have saved on those.
-4. **Must play outlast a crash?** A browser that's killed loses its latest saves, up to a minute's
-   worth. Stet's `:unsent` storage keeps them, but the diary would have to move to a key that older
-   builds can't read.
-6. **Should there be an undo?** Clearing the ladder, or taking up a past call, discards unsent notes.
-7. **Does a hint count if it's taken while the winning call is crossing?** It does. To leave it out,
-   the diary would have to save when each was taken.
-8. **Should a reload keep the evening and the mute?** An address with no `?evening=` opens the one
-   that was last called on, in any tab, and sound always starts on. Putting the evening in the
-   address would keep it, but a bookmark would then no longer follow the player through the summer.
-
 ## How to play
 
 - **Shape a call** of three notes or more, in one breath of twelve beats. Press a rung of the ladder,
@@ -43,13 +24,19 @@ The spec leaves these open. Each says what the page does today, and what it coul
 - **Compare a herder's answers.** You get a new one for each call that misses, up to four, and then
   they come round again. Click one to hear it and trace it on the ladder. Each herder has two hints,
   and the help lists all 23 tastes.
-- **Light every peak with one call.** The herders then play it back to you, and end on a chord.
+- **Light every peak with one call.** The herders then play it back to you, and end on a chord. The
+  nearest may begin up to five seconds before the farthest has heard it. A hint that's taken while
+  the winning call is crossing counts.
 
 The shadow climbs with each call. Night falls on the eighth, but nothing is lost by playing on.
-There are a hundred evenings, the same for everyone, and `?evening=7` opens the seventh. The first
-has three herders, the second four and the rest five. Some share a set of tastes, handed to the
-herders in another order. The browser keeps the calls that you've sent, the hints that you've taken
-and each evening's ladder. If two tabs edit the same evening's ladder, the later edit is kept.
+There are a hundred evenings, the same for everyone, and they don't change. The first has three
+herders, the second four and the rest five. `?evening=7` opens the seventh, and an address with no
+evening opens the one that was last called on, in any tab.
+
+## What's saved
+
+The browser keeps a diary of the calls that you've sent and the hints that you've taken, and each
+evening's ladder. If two tabs edit the same evening's ladder, the later edit is kept.
 
 The mute is kept from one visit to the next, and a first visit has sound on. Each open tab keeps its
 own, and a new one starts with the latest. If nothing can be saved, muting lasts for that visit.
@@ -59,8 +46,18 @@ afresh, with no calls or hints. Nothing is guessed or repaired. If the evening l
 read, evening 1 opens, and if no evenings can be found in the text, the summer starts over. A notice
 says what was lost, on each visit until a call or a hint is saved. That save first copies the damaged
 text to "alphorn.unread", or "alphorn.unread.2" and so on, and saves nothing if there's no room. A
-page that was open before the damage keeps what it had. A damaged ladder goes back to its evening's
-last call, without a notice.
+page that was open before the damage keeps what it had. Ladders are saved apart from the diary, and a
+damaged one goes back to its evening's last call, without a notice.
+
+## Limits
+
+- Some evenings share a set of tastes, handed to the herders in another order, so the same calls win
+  them: 14/31/58, 20/63/67/92, 23/95, 44/86, 45/55/90 and 50/94.
+- There's no undo. Clearing the ladder, or taking up a past call, discards unsent notes.
+- A browser that's killed may lose its latest saves, up to a minute's worth.
+- Damage that leaves another playable note, or an unplayed evening's number, can't be told from play.
+  If it gives two entries the same number, either could be the true one, so neither is kept and the
+  notice names that evening. This is the one way that damage to an evening can cost another.
 
 ## The rules that it keeps
 
