@@ -23,10 +23,22 @@ It's written in Stet, whose pages are experimental. It has been tried only in Ch
   evening or another tab's call on this evening ends it too.
 - **Compare a herder's answers.** You get a new one for each call that misses, up to four, and then
   they come round again. Click one to hear it and trace it on the ladder. Each herder has two hints,
-  and the help lists all 23 tastes.
+  which are offered from the moment that the evening's first call is sent.
+- **Open a herder's card** by pressing their name. It has their answers, the calls that lit their peak
+  and those that left them unmoved, and all 23 tastes. A call joins it when this herder's answer
+  arrives. Escape closes it, and doesn't skip ahead.
+- **Cross tastes off, and pick a guess.** These marks cost nothing. The herder's row says whether the
+  call on the ladder meets the guess. Once the second hint or a win reveals the taste, the row checks
+  that instead, and the marks stay as they are, so a guess that was standing still goes with calls.
+- **Send a guess with a call to test it.** From the moment it's sent, it's ruled out as soon as
+  anything on the card contradicts it, even something that was there already. The card gives the
+  earliest reason. A taste that has never gone with a call, as this herder's guess, isn't tested.
 - **Light every peak with one call.** The herders then play it back to you, and end on a chord. The
   nearest may begin up to five seconds before the farthest has heard it. A hint that's taken while
   the winning call is crossing counts.
+- **Earn up to three stars:** for winning before nightfall, for winning with no hints, and for naming
+  every taste, which means that each herder's true taste went with the first winning call as your
+  guess. The calendar shows them, and the summer's total.
 
 The shadow climbs with each call. Night falls on the eighth, but nothing is lost by playing on.
 There are a hundred evenings, the same for everyone, and they don't change. The first has three
@@ -35,8 +47,9 @@ evening opens the one that was last called on, in any tab.
 
 ## What's saved
 
-The browser keeps a diary of the calls that you've sent and the hints that you've taken, and each
-evening's ladder. If two tabs edit the same evening's ladder, the later edit is kept.
+The browser keeps a diary of the calls that you've sent, the guesses that went with them and the
+hints that you've taken. It also keeps each evening's ladder and marks. If two tabs edit the same
+evening's ladder, the later edit is kept. Tabs on one evening show the same marks.
 
 The mute is kept from one visit to the next, and a first visit has sound on. Each open tab keeps its
 own, and a new one starts with the latest. If nothing can be saved, muting lasts for that visit.
@@ -48,6 +61,10 @@ says what was lost, on each visit until a call or a hint is saved. That save fir
 text to "alphorn.unread", or "alphorn.unread.2" and so on, and saves nothing if there's no room. A
 page that was open before the damage keeps what it had. Ladders are saved apart from the diary, and a
 damaged one goes back to its evening's last call, without a notice.
+
+Damage to the guesses that went with a call is damage to the diary, and costs that evening. Marks are
+saved apart from the diary and from every other evening's. If an evening's marks are damaged, they're
+dropped without a notice, and what was ruled out stays so.
 
 ## Limits
 
