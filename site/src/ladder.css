@@ -57,7 +57,13 @@
 
 .overlay { position: absolute; inset: 0 0 0 3.8rem; pointer-events: none }
 .tracing { display: grid; grid-template: repeat(9, minmax(0, 1fr)) / repeat(12, minmax(0, 1fr)); color: var(--voice) }
-.traced { display: flex; align-items: center; margin: 1px; padding-left: 0.35rem; border: 1.5px dashed; border-radius: 1rem; background: #181f3c44; font-size: 0.7rem }
+.traced { position: relative; display: flex; align-items: center; padding-left: 0.6rem; border-radius: 1rem; background: #181f3c44; font-size: 0.7rem }
+
+/* The outline lies over the player's notes, which shrink to fit inside it. */
+.traced::after { content: ""; position: absolute; inset: 0; z-index: 2; border: 2.5px solid; border-radius: inherit; box-shadow: 0 0 0 1.5px var(--card), inset 0 0 0 1.5px var(--card) }
+#ladder:has(.tracing) .bar { margin: 4px; box-shadow: none }
+#ladder:has(.tracing) .bar[aria-current="true"] { outline: 1.5px solid var(--foreground); outline-offset: 5.5px }
+
 .playhead { height: 100%; border-right: 2px solid var(--gold); background: linear-gradient(90deg, transparent, #ffd16622) }
 
 .invitation {
