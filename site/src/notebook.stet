@@ -39,7 +39,7 @@ view Entry(herder: Herder) {
     <div class="who">
       <h3>{alp.herder}</h3>
       <Verdict herder={herder}/>
-      if @known > 0 and @insight != :taste {
+      if not game.so_far.calls.is_empty() and @insight != :taste {
         <HintButton alp={alp} is_first={@insight == :nothing}/>
       }
       <p class="about" aria-live="polite">{describe(herder, @insight)}</p>

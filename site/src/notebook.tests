@@ -64,6 +64,13 @@ test "a first hint names the feature, and a second spells out the taste" {
   expect tab.texts(css(".hint")) == ["Hint", "Hint"]
 }
 
+test "hints are offered once the first call is sent, whether it will win or miss" {
+  tab = open_tab("/")
+  expect tab.texts(css(".hint")) == []
+  send(tab, each("4 10 8--", "4 4 4"))
+  expect tab.texts(css(".hint")) == ["Hint", "Hint", "Hint"]
+}
+
 test "a double click doesn't give a taste away" {
   tab = open_tab("/")
   send_and_skip(tab, "4 4 4")
