@@ -106,6 +106,11 @@ pub fn Exchange.lit_alps(self, now: Int) -> List<Alp> {
   alps
 }
 
+// The herders whose answers haven't arrived yet.
+pub fn Exchange.awaited_alps(self, now: Int) -> List<Alp> {
+  @replies.filter(reply => now < reply.answered_at).map(reply => reply.alp)
+}
+
 pub fn Exchange.reply_from(self, alp: Alp) -> Reply? {
   claim (result is none) == every herder in @tonight.herders { herder.alp != alp }
   claim every reply in @replies {

@@ -2,14 +2,15 @@
 import router
 import storage
 import widgets/toasts
+import ./card { Card }
 import ./draft { Draft }
-import ./evening { Alp, Evening, EveningNumber }
+import ./evening { Alp, Evening, EveningNumber, Herder }
 import ./exchange { long_after }
 import ./horn { Phrase }
 import ./salvage { Salvage }
 import ./score
 import ./shaping
-import ./sitting { Sitting }
+import ./sitting { Insight, Sitting }
 import ./speaker { Speaker }
 
 // While a slot's text is damaged, it uses its default, and its next save sets that text aside. So
@@ -47,6 +48,7 @@ pub data Study { from: Alp, phrase: Phrase }
 pub var studied: Study? = none
 
 pub live lit: List<Alp> = @latest?.lit_alps(@now) else []
+live awaited: List<Alp> = @latest?.awaited_alps(@now) else []
 pub live is_blowing = @latest is some(latest) and @now < exchange.length_ms(latest.call)
 pub live is_heard_by_all = @latest?.is_heard_by_all(@now) else false
 pub live is_harmony = @latest?.is_harmony(@now) else false
@@ -121,12 +123,13 @@ fn drop_overtaken_call() {
   if @so_far.calls.size != @calls_when_sent { settle() }
 }
 
-// Every miss earns an answer, but the latest may still be on its way.
-pub fn answers_heard(from: Alp) -> Int {
-  crossing = @latest else return 0
-  is_on_its_way = crossing.reply_from(from) is some(reply) and @now < reply.answered_at
-  misses = @so_far.misses(@tonight)
-  if is_on_its_way and not @tonight.is_won_by(crossing.call) { misses - 1 } else { misses }
+pub fn card_of(herder: Herder) -> Card {
+  Card(@tonight, herder, @so_far, is_awaited: @awaited.has(herder.alp))
+}
+
+// A win reveals every taste.
+pub fn insight(about: Alp) -> Insight {
+  if @triumph is none { @so_far.insight(about) } else { :taste }
 }
 
 pub fn take_hint(about: Alp) {

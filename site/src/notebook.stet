@@ -1,10 +1,11 @@
 // Each herder's verdict on the latest call, and the answers that they've given so far.
 import icons { Icon }
+import ./card { Card }
 import ./evening { Alp, Herder }
 import ./game
+import ./herder_card { HerderCard }
 import ./horn
 import ./repertoire
-import ./sitting { Insight }
 import ./sketch { Sketch }
 
 pub view Notebook() {
@@ -29,38 +30,50 @@ fn progress() -> Text {
 }
 
 view Entry(herder: Herder) {
-  live answers = repertoire.answers_of(herder, game.tonight)
-  live known = game.answers_heard(herder.alp)
-  live insight = if game.triumph is none { game.so_far.insight(herder.alp) } else { Insight.taste }
+  var is_open = false
+  live card = game.card_of(herder)
 
   alp = herder.alp
+  insight = game.insight(alp)
 
   <li class="entry alp-{alp.name}" class.pleased={game.lit.has(alp)}>
     <div class="who">
-      <h3>{alp.herder}</h3>
+      <h3>
+        <button
+          class="plain name"
+          aria-label="{alp.herder}’s card"
+          aria-haspopup="dialog"
+          data-tip="Open {alp.herder}’s card"
+          on.click={@is_open = true}
+        >
+          {alp.herder}
+        </button>
+      </h3>
       <Verdict herder={herder}/>
-      if not game.so_far.calls.is_empty() and @insight != :taste {
-        <HintButton alp={alp} is_first={@insight == :nothing}/>
+      if not game.so_far.calls.is_empty() and insight != :taste {
+        <HintButton alp={alp} is_first={insight == :nothing}/>
       }
-      <p class="about" aria-live="polite">{describe(herder, @insight)}</p>
+      <p class="about" aria-live="polite">{describe(herder)}</p>
     </div>
-    <div class="answers">
-      for index, answer in @answers key index {
-        if index < @known {
-          <Answer
-            study={game.Study { from: alp, phrase: answer }}
-            label="{alp.herder}’s answer {index + 1}"
-          />
-        } else {
-          <div class="unheard"></div>
-        }
-      }
-    </div>
+    <div class="answers"><Answers card={@card}/></div>
+    if @is_open { <HerderCard card={@card} on.close={@is_open = false}/> }
   </li>
 }
 
-fn describe(herder: Herder, insight: Insight) -> Text {
-  match insight {
+pub view Answers(card: Card) {
+  (alp, answers) = (card.herder.alp, card.of_kind(:answer))
+
+  for answer in answers key answer.number {
+    <Answer
+      study={game.Study { from: alp, phrase: answer.phrase }}
+      label="{alp.herder}’s answer {answer.number}"
+    />
+  }
+  for _ in answers.size..repertoire.answer_count { <div class="unheard"></div> }
+}
+
+pub fn describe(herder: Herder) -> Text {
+  match game.insight(herder.alp) {
     :nothing => "{herder.alp.peak}, {herder.alp.meters.with_commas()} m away"
     :feature => "Listens to {herder.taste.feature.clue}"
     :taste => "Wants {herder.taste.wish}"

@@ -1,0 +1,25 @@
+.herder-card { width: 74rem; max-width: calc(100vw - 1rem); max-height: calc(100dvh - 1rem); padding: 1rem clamp(0.7rem, 2vw, 1.4rem) }
+
+header { display: flex; align-items: center; gap: 0.8rem }
+header p { flex: 1; margin: 0; color: var(--muted-foreground); font-size: 0.87rem }
+h2 { margin: 0; color: var(--voice); font-size: 1.5rem }
+h3 { margin: 0 0 0.3rem; font-size: 1.05rem }
+h4 { margin: 0 0.4rem; color: var(--gold); font-size: 0.8rem }
+ul { margin: 0; padding: 0; list-style: none }
+
+.sides { display: grid; grid-template-columns: minmax(0, 2fr) minmax(0, 3fr); gap: 1rem 1.5rem }
+.evidence { display: grid; align-content: start; gap: 0.8rem }
+.large { display: grid; grid-template-columns: repeat(2, minmax(0, 1fr)); gap: 0.4rem; color: var(--voice) }
+.calls { display: grid; grid-template-columns: repeat(auto-fill, minmax(8rem, 1fr)); gap: 0.4rem }
+.calls li { position: relative; padding: 0.15rem 0.3rem; border-radius: 0.4rem; background: #0c1023; color: var(--wood) }
+.calls small { display: block; color: var(--muted-foreground); font-size: 0.72rem }
+.lit-calls h3 { color: var(--gold) }
+.none { margin: 0; color: var(--muted-foreground); font-size: 0.85rem }
+
+.groups { columns: 17rem 2; column-gap: 0.6rem; font-size: 0.85rem }
+.group { padding: 0.25rem 0.2rem; border: 1px solid transparent; border-radius: 0.55rem; break-inside: avoid }
+.hinted { border-color: var(--gold); background: #ffd16610 }
+
+@media (max-width: 48rem) {
+  .sides { grid-template-columns: minmax(0, 1fr) }
+}
