@@ -14,11 +14,26 @@ ul { margin: 0; padding: 0; list-style: none }
 .calls li { position: relative; padding: 0.15rem 0.3rem; border-radius: 0.4rem; background: #0c1023; color: var(--wood) }
 .calls small { display: block; color: var(--muted-foreground); font-size: 0.72rem }
 .lit-calls h3 { color: var(--gold) }
-.none { margin: 0; color: var(--muted-foreground); font-size: 0.85rem }
+.none, .advice { margin: 0 0 0.3rem; color: var(--muted-foreground); font-size: 0.85rem }
 
 .groups { columns: 17rem 2; column-gap: 0.6rem; font-size: 0.85rem }
 .group { padding: 0.25rem 0.2rem; border: 1px solid transparent; border-radius: 0.55rem; break-inside: avoid }
 .hinted { border-color: var(--gold); background: #ffd16610 }
+
+.taste { display: grid; grid-template-columns: minmax(0, 1fr) auto; border-radius: 0.4rem }
+.taste button { display: flex; align-items: center; gap: 0.4rem; min-height: 1.85rem; padding: 0.1rem 0.4rem; border-radius: 0.4rem; font: inherit; line-height: 1.2; text-align: start; white-space: normal }
+.taste button:not([aria-disabled="true"]):hover { background: #ffffff18 }
+.taste :global(svg) { flex: none; color: var(--muted-foreground) }
+.pick[aria-disabled="true"] { opacity: 1 }
+.cross[aria-disabled="true"] { opacity: 0.25 }
+.guessed { background: var(--accent); box-shadow: inset 0 0 0 1px var(--voice) }
+.guessed .pick, .guessed .pick :global(svg) { color: var(--voice) }
+.crossed .wish { color: var(--muted-foreground); text-decoration: line-through }
+
+@media (pointer: coarse) {
+  .taste button { justify-content: start; min-width: 2.5rem; min-height: 2.5rem }
+  .taste .cross { justify-content: center }
+}
 
 @media (max-width: 48rem) {
   .sides { grid-template-columns: minmax(0, 1fr) }

@@ -1,8 +1,10 @@
 // A herder's card, where the player works their taste out.
+import icons { Icon }
 import widgets/dialog
 import ./card { Card, Evidence }
 import ./game
 import ./horn
+import ./marking
 import ./notebook { Answers }
 import ./sketch { Sketch }
 import ./taste { Feature, Taste }
@@ -37,6 +39,13 @@ pub view HerderCard(card: Card, on.close) {
       </div>
       <section>
         <h3>"What might {alp.herder} want?"</h3>
+        <p class="advice">
+          if game.insight(alp) == :taste {
+            "The taste has been revealed, so your marks stay as they are."
+          } else {
+            "Press a taste to guess it, or its × to cross it off."
+          }
+        </p>
         <div class="groups">
           for feature in Feature.all { <Group card={card} feature={feature}/> }
         </div>
@@ -72,8 +81,38 @@ view Group(card: Card, feature: Feature) {
     </h4>
     <ul>
       for liking in Taste.all.filter(liking => liking.feature == feature) {
-        <li class="taste">{liking.wish}</li>
+        <Choice card={card} liking={liking}/>
       }
     </ul>
   </div>
+}
+
+// The buttons are never really disabled, or one that has the focus could lose it.
+view Choice(card: Card, liking: Taste) {
+  alp = card.herder.alp
+  marks = marking.marks_on(alp)
+  (is_guess, is_crossed) = (marks.guess == liking, marks.crossed.has(liking))
+  is_fixed = game.insight(alp) == :taste
+
+  <li class="taste" class.guessed={is_guess} class.crossed={is_crossed}>
+    <button
+      class="plain pick"
+      aria-label="Guess {liking.wish}"
+      aria-description={if is_crossed { some("Crossed off") } else { none }}
+      aria-pressed={is_guess}
+      aria-disabled={is_fixed}
+      on.click={marking.mark(alp, if is_guess { :drop } else { :pick }, liking)}
+    >
+      <Icon name={if is_guess { icons.circle_dot } else { icons.circle }}/>
+      <span class="wish">{liking.wish}</span>
+    </button>
+    <button
+      class="plain cross"
+      aria-label="{if is_crossed { "Restore" } else { "Cross off" }} {liking.wish}"
+      aria-disabled={is_fixed}
+      on.click={marking.mark(alp, if is_crossed { :restore } else { :cross_off }, liking)}
+    >
+      <Icon name={if is_crossed { icons.undo_2 } else { icons.x }}/>
+    </button>
+  </li>
 }

@@ -19,8 +19,8 @@ test "a card starts with the 23 tastes by group, and nothing else" {
   expect tab.name_of(css("dialog")) == "Ueli’s card" and evidence(tab) == ([], [], 0)
   expect tab.texts(css(".group h4"))
     == ["Shape", "Motion", "Ending", "Opening", "Rhythm", "Range", "Count", "Color"]
-  expect tab.texts(css(".taste")) == Taste.all.map(liking => "{liking.wish}")
-  expect tab.texts(css(".group:nth-child(7) .taste")) == ["just 3 notes", "7 notes or more"]
+  expect tab.texts(css(".wish")) == Taste.all.map(liking => "{liking.wish}")
+  expect tab.texts(css(".group:nth-child(7) .wish")) == ["just 3 notes", "7 notes or more"]
 }
 
 // The second call reaches Ladina at 4.72 s, and her answer is back at 8.37 s.

@@ -19,7 +19,14 @@ h3 { margin: 0; color: var(--voice); font-size: 1.05rem; line-height: 1.2 }
 .verdict { display: flex; align-items: center; gap: 0.15rem; color: var(--muted-foreground); font-size: 0.78rem; font-style: italic }
 .pleased .verdict { color: var(--gold); font-style: normal; font-weight: 600 }
 .hint { min-height: 0; margin: -0.3rem; padding: 0.3rem; font-size: 0.78rem }
-.about { grid-area: 2 / 1 / 3 / -1; margin: 0; color: var(--muted-foreground); font-size: 0.78rem; line-height: 1.15 }
+
+.thinking { grid-area: 2 / 1 / 3 / -1; display: flex; align-items: center; justify-content: space-between; gap: 0.25rem; font-size: 0.78rem; line-height: 1.15 }
+.thinking p { margin: 0 }
+.about { color: var(--muted-foreground) }
+
+/* Both words take the same room, so that nothing moves as the call is shaped. */
+.check { position: relative; flex: none; width: 2.6rem; border: 1px solid var(--muted-foreground); border-radius: 1rem; color: var(--muted-foreground); font-size: 0.68rem; line-height: 1.2; text-align: center }
+.met { border-color: var(--voice); background: var(--voice); color: var(--background); font-weight: 700 }
 
 .answers { display: grid; grid-template-columns: repeat(4, minmax(0, 1fr)); gap: 0.25rem; color: var(--voice) }
 .unheard { aspect-ratio: 126 / 60; border: 1px dashed var(--border); border-radius: 0.4rem }

@@ -5,8 +5,11 @@ import ./evening { Alp, Herder }
 import ./game
 import ./herder_card { HerderCard }
 import ./horn
+import ./marking
 import ./repertoire
+import ./shaping
 import ./sketch { Sketch }
+import ./taste { Taste }
 
 pub view Notebook() {
   <section class="panel">
@@ -53,11 +56,40 @@ view Entry(herder: Herder) {
       if not game.so_far.calls.is_empty() and insight != :taste {
         <HintButton alp={alp} is_first={insight == :nothing}/>
       }
-      <p class="about" aria-live="polite">{describe(herder)}</p>
+      <Thinking card={@card}/>
     </div>
     <div class="answers"><Answers card={@card}/></div>
     if @is_open { <HerderCard card={@card} on.close={@is_open = false}/> }
   </li>
+}
+
+// What the player knows and guesses of a taste, and whether the call on the ladder meets it.
+view Thinking(card: Card) {
+  herder = card.herder
+  insight = game.insight(herder.alp)
+  guess = marking.marks_on(herder.alp).guess
+
+  <div class="thinking">
+    <div aria-live="polite">
+      // A guess takes the place of the herder's distance, which is on their card too.
+      if insight != :nothing or guess is none { <p class="about">{describe(herder)}</p> }
+      if guess is some(liking) { <p class="guess">"Guess: {liking.wish}"</p> }
+    </div>
+    if insight == :taste {
+      <Check liking={herder.taste}/>
+    } else if guess is some(liking) {
+      <Check liking={liking}/>
+    }
+  </div>
+}
+
+view Check(liking: Taste) {
+  is_met = liking.is_met_by(shaping.call.phrase() else return)
+
+  <p class="check" class.met={is_met} data-tip="Whether the call on the ladder has it">
+    if is_met { "met" } else { "unmet" }
+    <span class="sr-only">" on the ladder"</span>
+  </p>
 }
 
 pub view Answers(card: Card) {

@@ -4,6 +4,7 @@ import ./evening { Alp }
 import ./notation { notes }
 import ./score { Tone }
 import ./speaker { Channel, Speaker }
+import ./taste { Taste }
 
 // Stands in for the synthesizer, which needs a real browser.
 pub data Silence {}
@@ -47,4 +48,30 @@ pub fn send_and_skip(tab: BrowserTab, call: Str) {
 // The herders whose mountains are drawn alight.
 pub fn lit_peaks(tab: BrowserTab) -> List<Alp> {
   Alp.all.filter(alp => tab.count(css(".peak.lit[data-alp={alp.name}]")) == 1)
+}
+
+// Opens a herder's card, presses one of its buttons, and closes it.
+pub fn press_on_card(tab: BrowserTab, herder: Str, button: Str) {
+  tab.press_in("{herder}’s card", "enter")
+  tab.press_in(button, "enter")
+  tab.press("escape")
+}
+
+pub fn guess(tab: BrowserTab, herder: Str, liking: Taste) {
+  press_on_card(tab, herder, "Guess {liking.wish}")
+}
+
+// What a herder's row says of the player's guess, and of the call on the ladder.
+pub fn row(tab: BrowserTab, alp: Alp) -> List<Text> {
+  tab
+    .texts(css(".entry.alp-{alp.name} .guess, .entry.alp-{alp.name} .check"))
+    .map(words => words.replace(" on the ladder", ""))
+}
+
+// The words of the tastes on a herder's card that have this class.
+pub fn on_card(tab: BrowserTab, herder: Str, class: Str) -> List<Text> {
+  tab.press_in("{herder}’s card", "enter")
+  found = tab.texts(css(".taste.{class} .wish"))
+  tab.press("escape")
+  found
 }

@@ -1,0 +1,23 @@
+// What the player has penciled on one herder's card.
+import json { Json }
+import ./taste { Taste }
+
+pub type Marks { pub readonly guess: Taste?, pub readonly crossed: List<Taste> }
+  claim if @guess is some(liking) { not @crossed.has(liking) }
+
+pub Marks is Json
+
+pub type Stroke = pick | drop | cross_off | restore
+
+pub fn Marks.new() -> Marks { Marks { guess: none, crossed: [] } }
+
+pub fn Marks.apply(edit self, stroke: Stroke, liking: Taste) {
+  match stroke {
+    :pick => @guess = liking
+    :drop | :cross_off => if @guess == liking { @guess = none }
+    :restore => {}
+  }
+
+  if stroke != :drop { @crossed.retain(other => other != liking) }
+  if stroke == :cross_off { @crossed.push(liking) }
+}
