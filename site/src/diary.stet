@@ -3,6 +3,7 @@ import json { Json }
 import ./evening { Alp, Evening, EveningNumber }
 import ./horn { Phrase }
 import ./sitting { Sitting }
+import ./taste { Taste }
 
 pub type Diary {
   pub readonly last_played: EveningNumber = 1,
@@ -31,12 +32,12 @@ pub fn Diary.sitting(self, number: EveningNumber) -> Sitting {
   @sittings.get(number) else Sitting {}
 }
 
-pub fn Diary.add_call(edit self, number: EveningNumber, call: Phrase) {
+pub fn Diary.add_call(edit self, number: EveningNumber, call: Phrase, guesses: Map<Alp, Taste>) {
   claim @sitting(number).calls == (old self).sitting(number).calls + [call]
   claim @sitting(number).hints == (old self).sitting(number).hints
   claim differs_only_on(number, self, old self)
 
-  @sittings.get_or_insert(number, Sitting {}).calls.push(call)
+  @sittings.get_or_insert(number, Sitting {}).add_call(call, guesses)
   @last_played = number
 }
 

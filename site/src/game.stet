@@ -7,10 +7,11 @@ import ./draft { Draft }
 import ./evening { Alp, Evening, EveningNumber, Herder }
 import ./exchange { long_after }
 import ./horn { Phrase }
+import ./marking
 import ./salvage { Salvage }
 import ./score
 import ./shaping
-import ./sitting { Insight, Sitting }
+import ./sitting { Insight, Triumph }
 import ./speaker { Speaker }
 
 // While a slot's text is damaged, it uses its default, and its next save sets that text aside. So
@@ -62,7 +63,8 @@ pub live judged_calls: List<Phrase> = if @latest is none or @is_heard_by_all {
   @so_far.calls[..@so_far.calls.size - 1]
 }
 
-pub live triumph = Sitting { ..@so_far, calls: @judged_calls }.triumph(@tonight)
+live first_win = @so_far.triumph(@tonight)
+pub live triumph: Triumph? = if @first_win is some(won) and won.calls <= @judged_calls.size { won } else { none }
 
 pub fn is_won(which: EveningNumber) -> Bool {
   if which == @number { @triumph is not none } else { @saved.is_won(which) }
@@ -155,7 +157,8 @@ pub fn send(call: Phrase) {
   shaping.let_go()
   tonight_number = @number
   mend_before_saving()
-  @slot.change(it => it.add_call(tonight_number, call))
+  guesses = marking.standing_guesses()
+  @slot.change(it => it.add_call(tonight_number, call, guesses))
   @calls_when_sent = @so_far.calls.size
   stop_studying()
   carry()

@@ -37,6 +37,15 @@ pub fn marks_on(alp: Alp) -> Marks {
   @slates.get(game.tonight.number)?.marks.get(alp) else Marks()
 }
 
+pub fn standing_guesses() -> Map<Alp, Taste> {
+  var standing = Map<Alp, Taste>()
+  for herder in game.tonight.herders {
+    if marks_on(herder.alp).guess is some(liking) { standing[herder.alp] = liking }
+  }
+
+  standing
+}
+
 pub fn mark(alp: Alp, stroke: Stroke, liking: Taste) {
   if game.insight(alp) == :taste { return }
 

@@ -80,6 +80,19 @@ test "tabs on one evening share its marks, which are kept apart from another eve
   expect on_card(one, "Ladina", "crossed") == [] and row(one, :ladina) == ["Guess: {arch}"]
 }
 
+test "the guesses standing at the send are saved with the call, whatever is marked later" {
+  tab = open_tab("/")
+  guess(tab, "Ladina", :arch)
+  guess(tab, "Vreni", :few_notes)
+  send(tab, "4 10 8")
+  diary = tab.stored(:local, "alphorn") else panic("nothing was saved")
+  expect diary.ends_with(
+    `"guesses":[{"call":1,"alp":"vreni","taste":"few_notes"},{"call":1,"alp":"ladina","taste":"arch"}]}]]}`
+  )
+  guess(tab, "Ladina", :bowl)
+  expect tab.stored(:local, "alphorn") == diary
+}
+
 test "a mark doesn't undo one that this tab hasn't heard of" {
   tab = open_tab("/")
   tab.store(

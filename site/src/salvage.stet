@@ -42,8 +42,7 @@ fn read_sitting(piece: Str) -> Entry<Sitting> {
   doc = json.parse(piece) catch _ { return Entry { ..entry, value: none } }
   played = doc.root().item(1)
   notes = items_of(played.at("calls")).flat_map(call => items_of(call))
-  is_whole = is_sound(played, ["calls", "hints"])
-    and notes.all(note => is_sound(note, ["harmonic", "beats"]))
+  is_whole = is_sound_sitting(played) and notes.all(note => is_sound(note, ["harmonic", "beats"]))
   if is_whole { entry } else { Entry { ..entry, value: none } }
 }
 
@@ -54,6 +53,16 @@ fn is_sound(record: json.Node, names: [Str]) -> Bool {
   members = record.as_object() else return false
   given = names.count(name => record.at(name).has_value())
   given == names.size or given == members.count()
+}
+
+// The guesses may be left out beside a later build's field, but a stray list may be them,
+// misspelled.
+fn is_sound_sitting(played: json.Node) -> Bool {
+  if is_sound(played, ["calls", "hints", "guesses"]) { return true }
+  members = played.as_object() else return false
+  is_sound(played, ["calls", "hints"])
+    and played.at("guesses").value() is :missing
+    and members.list().count(member => member.value.as_list() is not none) == 2
 }
 
 fn gather(found: [Entry<Sitting>], last_played: Int?) -> Salvage {

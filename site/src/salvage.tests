@@ -1,11 +1,19 @@
-import ./evening { Alp }
+import ./evening { Alp, Herder }
 import ./horn { Phrase }
 import ./notation { phrase }
+import ./taste { Taste }
 
+fn guesses_of(guessed: [Herder]) -> Map<Alp, Taste> { Map.of(guessed, it => (it.alp, it.taste)) }
+
+// Just evening 41 has guesses.
 fn sample() -> Diary {
   var played = Diary()
   for (night, call) in [(30, "4 10 8--"), (41, "7 7 7"), (41, "12 5- 6"), (52, "9 8 7")] {
-    played.add_call(night, phrase(call))
+    played.add_call(
+      night,
+      phrase(call),
+      guesses_of(if night == 41 { [Herder { alp: :ueli, taste: :arch }] } else { [] }),
+    )
     played.add_hint(night, :ueli)
   }
 
@@ -14,13 +22,13 @@ fn sample() -> Diary {
 
 fn evenings_in(salvaged: Salvage) -> List<Int> { salvaged.diary.sittings.keys() }
 
-type Play = call(EveningNumber, Phrase) | hint(EveningNumber, Alp)
+type Play = call(EveningNumber, Phrase, List<Herder>) | hint(EveningNumber, Alp)
 
 test "any diary that the page could save reads back as it was" (plays: List<Play>) {
   var played = Diary()
   for play in plays {
     match play {
-      :call(night, call) => played.add_call(night, call)
+      :call(night, call, guessed) => played.add_call(night, call, guesses_of(guessed))
       :hint(night, alp) => played.add_hint(night, alp)
     }
   }
@@ -39,6 +47,38 @@ test "a field that's left out, or one from a later build, isn't damage" {
     "\{\"last_played\":3,\"sittings\":[[3,\{\"calls\":[{call}],\"hints\":[],\"at\":1\}]],\"v\":2\}",
   )
   expect whole_diary(text) is not none and whole_diary(text) == json.try_decode<Diary>(text)
+}
+
+test "a diary with no guesses is saved just as it was before there were any" {
+  call = `[{"harmonic":4,"beats":1},{"harmonic":5,"beats":1},{"harmonic":6,"beats":1}]`
+  var played = Diary()
+  played.add_call(3, phrase("4 5 6"), Map())
+  expect json.encode(played)
+    == "\{\"last_played\":3,\"sittings\":[[3,\{\"calls\":[{call}],\"hints\":[]\}]]\}"
+}
+
+test "damage to the guesses costs their evening and no other, with a notice" {
+  guesses = `[{"call":1,"alp":"ueli","taste":"arch"},{"call":2,"alp":"ueli","taste":"arch"}]`
+  (from, to) = each(
+    ("guesses", "gueses"),
+    (guesses, "null"),
+    (guesses, "3"),
+    ("arch", "arc"),
+    ("taste", "tast"),
+    (`"alp":"ueli",`, ""),
+    (`"call":1`, `"call":0`),
+    (`"call":2`, `"call":3`),
+    (`"call":2`, `"call":1`),
+  )
+  damaged = json.encode(sample()).replace(from, to)
+  expect evenings_in(of_diary(damaged)) == [30, 52] and of_diary(damaged).lost == [41]
+  expect whole_diary(damaged) is none
+}
+
+test "two entries with one number lose both, even if only their guesses differ" {
+  entry = json.encode((41, sample().sitting(41)))
+  salvaged = of_diary("\{\"sittings\":[{entry},{entry.replace("arch", "bowl")}]\}")
+  expect evenings_in(salvaged) == [] and salvaged.lost == [41]
 }
 
 test "a slip of one character in an evening costs no other, and is never a silent loss" {

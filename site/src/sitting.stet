@@ -4,14 +4,49 @@ import ./evening { Alp, Evening }
 import ./exchange { Exchange }
 import ./horn { Phrase }
 import ./repertoire
+import ./taste { Taste }
 
 // Each call takes some of the daylight, though play goes on after dark.
 pub const calls_of_daylight = 8
 
-// A herder is listed once for each hint that was taken about them.
-pub data Sitting { calls: List<Phrase> = [], hints: List<Alp> = [] }
+// A guess that went with a call. Calls are numbered from 1.
+pub data Guess { call: Int, alp: Alp, taste: Taste }
+
+pub Guess is Json
+
+// A herder is listed once for each hint that was taken about them. The guesses are none until one is
+// sent, so that an evening without any is saved as it always was.
+pub data Sitting { calls: List<Phrase> = [], hints: List<Alp> = [], guesses: List<Guess>? = none }
+  where guesses is none or (guesses is some(sent) and are_in_order(sent, calls.size))
 
 pub Sitting is Json
+
+// Every guess went with a call that was made, and no call has two for one herder.
+fn are_in_order(sent: [Guess], calls: Int) -> Bool {
+  for index, guess in sent {
+    if not (1 <= guess.call <= calls) { return false }
+    if index > 0 and not sent[index - 1].is_before(guess) { return false }
+  }
+
+  true
+}
+
+fn Guess.is_before(self, other: Guess) -> Bool {
+  @call < other.call or (@call == other.call and Int(@alp) < Int(other.alp))
+}
+
+pub fn Sitting.sent(self) -> [Guess] { if @guesses is some(sent) { sent } else { [] } }
+
+pub fn Sitting.add_call(edit self, call: Phrase, standing: Map<Alp, Taste>) {
+  number = @calls.size + 1
+  var sent: List<Guess> = @sent()
+  for alp in Alp.all {
+    if standing.get(alp) is some(liking) { sent.push(Guess { call: number, alp, taste: liking }) }
+  }
+
+  @calls.push(call)
+  if not sent.is_empty() { @guesses = sent }
+}
 
 pub type Insight = nothing | feature | taste
 
