@@ -12,6 +12,7 @@
   --accent: #2b3563;
   --border: #2d3763;
   --gold: #ffd166;
+  --ember: #ff9d8f;
   --wood: #eab873;
   --gutter: clamp(0.75rem, 2vw, 1.5rem);
   --font-heading: "Iowan Old Style", "Palatino Linotype", Palatino, Georgia, "Liberation Serif", serif;

@@ -1,16 +1,26 @@
-// What the player has heard from one herder.
+// What the player has heard from one herder, and which of their guesses it rules out.
 import ./evening { Evening, Herder }
 import ./horn { Phrase }
 import ./repertoire
 import ./sitting { Sitting }
+import ./taste { Taste }
 
 pub type Kind = lit_call | unmoved_call | answer
 
 // Calls and answers are each numbered from 1.
 pub data Evidence { kind: Kind, number: Int, phrase: Phrase }
 
-// The evidence is in the order that it came, with a call before its answer.
-pub type Card { pub readonly herder: Herder, pub readonly evidence: List<Evidence> }
+fn Evidence.contradicts(self, liking: Taste) -> Bool {
+  liking.is_met_by(@phrase) == (@kind == :unmoved_call)
+}
+
+pub type Card {
+  pub readonly herder: Herder,
+  // This is in the order that it came, with a call before its answer.
+  pub readonly evidence: List<Evidence>,
+  // The tastes that have gone with a call, as this herder's guess.
+  pub readonly tried: List<Taste>,
+}
 
 // The latest call is left out while this herder's answer to it is awaited.
 pub fn Card.new(tonight: Evening, herder: Herder, so_far: Sitting, is_awaited: Bool) -> Card {
@@ -26,7 +36,16 @@ pub fn Card.new(tonight: Evening, herder: Herder, so_far: Sitting, is_awaited: B
     }
   }
 
-  Card { herder, evidence }
+  tried = Taste.all.filter(
+    liking => so_far.sent().any(guess => guess.alp == herder.alp and guess.taste == liking)
+  )
+  Card { herder, evidence, tried }
+}
+
+// The earliest evidence that rules a taste out, if any does.
+pub fn Card.reason_against(self, liking: Taste) -> Evidence? {
+  if not @tried.has(liking) { return none }
+  @evidence.first_where(piece => piece.contradicts(liking))
 }
 
 pub fn Card.of_kind(self, kind: Kind) -> List<Evidence> {

@@ -29,6 +29,11 @@ ul { margin: 0; padding: 0; list-style: none }
 .guessed { background: var(--accent); box-shadow: inset 0 0 0 1px var(--voice) }
 .guessed .pick, .guessed .pick :global(svg) { color: var(--voice) }
 .crossed .wish { color: var(--muted-foreground); text-decoration: line-through }
+.ruled-out { background: #ff8f8014 }
+.ruled-out .wish { color: var(--muted-foreground) }
+.ruled-out :global(svg), .reason { color: var(--ember) }
+.ruled-out .cross { display: none }
+.reason { display: block; font-size: 0.72rem }
 
 @media (pointer: coarse) {
   .taste button { justify-content: start; min-width: 2.5rem; min-height: 2.5rem }

@@ -2,6 +2,7 @@
 import icons { Icon }
 import widgets/dialog
 import ./card { Card, Evidence }
+import ./evening { Alp }
 import ./game
 import ./horn
 import ./marking
@@ -39,19 +40,26 @@ pub view HerderCard(card: Card, on.close) {
       </div>
       <section>
         <h3>"What might {alp.herder} want?"</h3>
-        <p class="advice">
-          if game.insight(alp) == :taste {
-            "The taste has been revealed, so your marks stay as they are."
-          } else {
-            "Press a taste to guess it, or its × to cross it off."
-          }
-        </p>
+        <p class="advice" role="status">{advice(card)}</p>
         <div class="groups">
           for feature in Feature.all { <Group card={card} feature={feature}/> }
         </div>
       </section>
     </div>
   </dialog.Dialog>
+}
+
+fn advice(card: Card) -> Text {
+  alp = card.herder.alp
+  if game.insight(alp) == :taste {
+    return "The taste has been revealed, so your marks stay as they are."
+  }
+
+  if marking.marks_on(alp).guess is some(liking) and card.reason_against(liking) is not none {
+    return "Your guess has been ruled out. Pick another."
+  }
+
+  "Press a taste to guess it, or its × to cross it off. A guess is tested once it goes with a call."
 }
 
 view Calls(calls: [Evidence]) {
@@ -91,28 +99,56 @@ view Group(card: Card, feature: Feature) {
 view Choice(card: Card, liking: Taste) {
   alp = card.herder.alp
   marks = marking.marks_on(alp)
-  (is_guess, is_crossed) = (marks.guess == liking, marks.crossed.has(liking))
-  is_fixed = game.insight(alp) == :taste
+  reason = card.reason_against(liking).map(piece => explain(piece, alp))
+  is_guess = reason is none and marks.guess == liking
+  is_crossed = reason is none and marks.crossed.has(liking)
+  is_fixed = not marking.can_mark(card, liking)
 
-  <li class="taste" class.guessed={is_guess} class.crossed={is_crossed}>
+  <li
+    class="taste"
+    class.guessed={is_guess}
+    class.crossed={is_crossed}
+    class.ruled-out={reason is not none}
+  >
     <button
       class="plain pick"
       aria-label="Guess {liking.wish}"
-      aria-description={if is_crossed { some("Crossed off") } else { none }}
+      aria-description={if is_crossed { "Crossed off" } else { reason }}
       aria-pressed={is_guess}
       aria-disabled={is_fixed}
-      on.click={marking.mark(alp, if is_guess { :drop } else { :pick }, liking)}
+      on.click={marking.mark(card, if is_guess { :drop } else { :pick }, liking)}
     >
-      <Icon name={if is_guess { icons.circle_dot } else { icons.circle }}/>
-      <span class="wish">{liking.wish}</span>
+      <Icon
+        name={
+          if reason is not none {
+            icons.ban
+          } else if is_guess {
+            icons.circle_dot
+          } else {
+            icons.circle
+          }
+        }
+      />
+      <span>
+        <span class="wish">{liking.wish}</span>
+        if reason is some(words) { <small class="reason">{words}</small> }
+      </span>
     </button>
     <button
       class="plain cross"
       aria-label="{if is_crossed { "Restore" } else { "Cross off" }} {liking.wish}"
       aria-disabled={is_fixed}
-      on.click={marking.mark(alp, if is_crossed { :restore } else { :cross_off }, liking)}
+      on.click={marking.mark(card, if is_crossed { :restore } else { :cross_off }, liking)}
     >
       <Icon name={if is_crossed { icons.undo_2 } else { icons.x }}/>
     </button>
   </li>
+}
+
+fn explain(reason: Evidence, alp: Alp) -> Text {
+  match reason.kind {
+    :answer => "Ruled out by answer {reason.number}, which lacks it"
+    :lit_call => "Ruled out by call {reason.number}, which lacks it and lit the peak"
+    :unmoved_call => "Ruled out by call {reason.number}, which has it and left {alp.herder} unmoved"
+  }
 }

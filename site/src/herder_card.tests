@@ -1,17 +1,8 @@
-import test_tabs { BrowserTab, css, open_tab, wait }
-import ./playing { Silence, on_ladder, send, send_and_skip }
+import test_tabs { css, open_tab, wait }
+import ./playing { Silence, evidence, on_ladder, send, send_and_skip }
 import ./speaker { Speaker }
 
 with test_tabs, Speaker = Silence {}
-
-// The open card's lit calls and its unmoved ones, and how many answers it has.
-pub fn evidence(tab: BrowserTab) -> (List<Text>, List<Text>, Int) {
-  (
-    tab.texts(css(".lit-calls small")),
-    tab.texts(css(".unmoved-calls small")),
-    tab.count(css(".herder-card .tile")),
-  )
-}
 
 test "a card starts with the 23 tastes by group, and nothing else" {
   tab = open_tab("/")

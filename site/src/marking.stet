@@ -2,6 +2,7 @@
 // damage to them can reach another's.
 import json { Json }
 import storage
+import ./card { Card }
 import ./evening { Alp, summer_evenings }
 import ./game
 import ./marks { Marks, Stroke }
@@ -40,20 +41,25 @@ pub fn marks_on(alp: Alp) -> Marks {
 pub fn standing_guesses() -> Map<Alp, Taste> {
   var standing = Map<Alp, Taste>()
   for herder in game.tonight.herders {
-    if marks_on(herder.alp).guess is some(liking) { standing[herder.alp] = liking }
+    liking = marks_on(herder.alp).standing_guess(game.card_of(herder)) else continue
+    standing[herder.alp] = liking
   }
 
   standing
 }
 
-pub fn mark(alp: Alp, stroke: Stroke, liking: Taste) {
-  if game.insight(alp) == :taste { return }
+pub fn can_mark(card: Card, liking: Taste) -> Bool {
+  game.insight(card.herder.alp) != :taste and card.reason_against(liking) is none
+}
+
+pub fn mark(card: Card, stroke: Stroke, liking: Taste) {
+  if not can_mark(card, liking) { return }
 
   // Another tab's marks may not have been heard of yet. After a failed save, though, ours are
   // later.
   if not @has_failed { @slates = read_slates() }
   number = game.tonight.number
   edit slate = @slates.get_or_insert(number, Slate { marks: Map() })
-  slate.marks.get_or_insert(alp, Marks()).apply(stroke, liking)
+  slate.marks.get_or_insert(card.herder.alp, Marks()).apply(stroke, liking)
   @has_failed = not Storage.set(:local, "{key_prefix}{number}", json.encode(slate))
 }

@@ -1,5 +1,6 @@
 // What the player has penciled on one herder's card.
 import json { Json }
+import ./card { Card }
 import ./taste { Taste }
 
 pub type Marks { pub readonly guess: Taste?, pub readonly crossed: List<Taste> }
@@ -10,6 +11,12 @@ pub Marks is Json
 pub type Stroke = pick | drop | cross_off | restore
 
 pub fn Marks.new() -> Marks { Marks { guess: none, crossed: [] } }
+
+// A guess that's been ruled out no longer stands. It's kept so that the herder's row can say so.
+pub fn Marks.standing_guess(self, card: Card) -> Taste? {
+  liking = try @guess
+  if card.reason_against(liking) is none { liking } else { none }
+}
 
 pub fn Marks.apply(edit self, stroke: Stroke, liking: Taste) {
   match stroke {

@@ -23,6 +23,7 @@ h3 { margin: 0; color: var(--voice); font-size: 1.05rem; line-height: 1.2 }
 .thinking { grid-area: 2 / 1 / 3 / -1; display: flex; align-items: center; justify-content: space-between; gap: 0.25rem; font-size: 0.78rem; line-height: 1.15 }
 .thinking p { margin: 0 }
 .about { color: var(--muted-foreground) }
+.fallen { color: var(--ember) }
 
 /* Both words take the same room, so that nothing moves as the call is shaped. */
 .check { position: relative; flex: none; width: 2.6rem; border: 1px solid var(--muted-foreground); border-radius: 1rem; color: var(--muted-foreground); font-size: 0.68rem; line-height: 1.2; text-align: center }

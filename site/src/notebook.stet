@@ -67,17 +67,22 @@ view Entry(herder: Herder) {
 view Thinking(card: Card) {
   herder = card.herder
   insight = game.insight(herder.alp)
-  guess = marking.marks_on(herder.alp).guess
+  marks = marking.marks_on(herder.alp)
+  standing = marks.standing_guess(card)
 
   <div class="thinking">
     <div aria-live="polite">
       // A guess takes the place of the herder's distance, which is on their card too.
-      if insight != :nothing or guess is none { <p class="about">{describe(herder)}</p> }
-      if guess is some(liking) { <p class="guess">"Guess: {liking.wish}"</p> }
+      if insight != :nothing or marks.guess is none { <p class="about">{describe(herder)}</p> }
+      if standing is some(liking) {
+        <p class="guess">"Guess: {liking.wish}"</p>
+      } else if marks.guess is some(liking) {
+        <p class="guess fallen">"Ruled out: {liking.wish}"</p>
+      }
     </div>
     if insight == :taste {
       <Check liking={herder.taste}/>
-    } else if guess is some(liking) {
+    } else if standing is some(liking) {
       <Check liking={liking}/>
     }
   </div>

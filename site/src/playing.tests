@@ -75,3 +75,12 @@ pub fn on_card(tab: BrowserTab, herder: Str, class: Str) -> List<Text> {
   tab.press("escape")
   found
 }
+
+// The open card's lit calls and its unmoved ones, and how many answers it has.
+pub fn evidence(tab: BrowserTab) -> (List<Text>, List<Text>, Int) {
+  (
+    tab.texts(css(".lit-calls small")),
+    tab.texts(css(".unmoved-calls small")),
+    tab.count(css(".herder-card .tile")),
+  )
+}
