@@ -28,13 +28,27 @@
   animation: dawn 1s;
 }
 
+.words { display: flex; flex-wrap: wrap; align-items: center; gap: inherit }
 h2 { margin: 0; color: var(--gold); font-size: 1.35rem; line-height: 1.15 }
 p { margin: 0; font-size: 0.88rem; line-height: 1.3 }
+.stars { margin: 0; padding: 0; color: var(--muted-foreground); font-size: 0.72rem; line-height: 1.3; list-style: none }
+.stars li { display: flex; align-items: center; gap: 0.25rem }
+.stars :global(svg) { width: 0.8rem; height: 0.8rem }
+.earned { color: var(--gold) }
+.earned :global(svg) { fill: currentColor }
 .hidden-phrase { display: grid; grid-template-columns: 6rem 3.8rem; align-items: center; gap: 0.2rem; padding: 0; color: var(--wood) }
 small { color: var(--muted-foreground); font-size: 0.7rem; line-height: 1.2 }
 
 @keyframes dawn { from { opacity: 0 } }
 @keyframes vibrate { to { scale: 1 -1 } }
+
+/* On a narrow desk, it has to fit between the player and Skip ahead. */
+@media (62rem < width <= 76rem) {
+  .outcome { left: 51.5%; column-gap: 0.8rem; padding-inline: 0.8rem }
+  .hidden-phrase { grid-template-columns: auto; justify-items: center; gap: 0 }
+  .hidden-phrase :global(svg) { width: 4.6rem }
+  small { font-size: 0.65rem }
+}
 
 @media (max-width: 62rem) {
   .outcome { position: static; translate: none; width: auto; padding-block: 0.7rem }

@@ -1,8 +1,9 @@
 // What the player sees on lighting the whole range.
+import icons { Icon }
 import math { pi }
 import ./evening
 import ./game
-import ./sitting { Triumph }
+import ./sitting { Star, Triumph }
 import ./sketch { Sketch }
 
 // Each herder's note of the closing chord, drawn across the sky as the standing wave that it is.
@@ -30,9 +31,20 @@ fn wave(humps: Int) -> Text {
 
 pub view Outcome(triumph: Triumph) {
   <section class="outcome" aria-label="The evening’s outcome">
-    <div role="status">
-      <h2>"You lit the whole range"</h2>
-      <p>{summary(triumph)}</p>
+    <div class="words" role="status">
+      <div>
+        <h2>"You lit the whole range"</h2>
+        <p>{summary(triumph)}</p>
+      </div>
+      <ul class="stars" aria-label="Stars">
+        for star in Star.all {
+          is_earned = triumph.earns(star)
+          <li class.earned={is_earned}>
+            <Icon name={icons.star}/>
+            "{if is_earned { "Earned" } else { "Missed" }}: {star.title}"
+          </li>
+        }
+      </ul>
     </div>
     <button
       class="plain hidden-phrase"

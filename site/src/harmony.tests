@@ -52,6 +52,7 @@ fn signs_of_a_win(tab: BrowserTab) -> List<Bool> {
     tab.count(css(".peak:not(.lit)")) == 0,
     tab.count(css(".outcome")) == 1,
     tab.count(css(".waves")) == 1,
+    tab.count(css(".stars, .naming")) > 0,
     tab.has_text(css(".about"), "Wants"),
     tab.count(css(".evenings .won[aria-current=true]")) == 1,
     tab.name_of(css(".evenings [aria-current=true]")).ends_with(", lit"),
@@ -70,17 +71,18 @@ test "every sign of a win comes when the call reaches the farthest herder, and n
   send(tab, call)
   tab.click("Evening {night}")
   for second in 0..=9 {
-    expect signs_of_a_win(tab) == List.filled(6, 1s * second >= arrival)
+    expect signs_of_a_win(tab) == List.filled(7, 1s * second >= arrival)
     wait(1s)
   }
 }
 
 // Names each thing in the valley that the outcome or the header covers.
-fn collisions(tab: BrowserTab) -> List<Text> {
+fn collisions(tab: BrowserTab, has_skipped: Bool = false) -> List<Text> {
   var found = List<Text>()
   for cover in [".outcome", "h1, .aim, main > header button"] {
     boxes = tab.bounding_boxes(css(cover))
     for part in [".pasture > svg", ".pasture > span", ".beacon", ".skip"] {
+      if has_skipped and part == ".skip" { continue }
       for index, box in tab.bounding_boxes(css(part)) {
         // A fire flickers up by an eighth of its height.
         reach = if part == ".beacon" { box.height / 8.0 } else { 0.0 }
@@ -110,6 +112,18 @@ test "a win on a laptop or a phone covers no herder, name or fire" {
     tab.resize(width, height)
     expect tab.texts(css(".pasture > span")) == ["Vreni", "Ueli", "Ladina", "Sepp", "Odile"]
     expect (width, collisions(tab)) == (width, [])
+  }
+}
+
+test "the outcome with its stars covers nothing either, after four misses" {
+  set_time_limit(120s)
+  tab = open_tab("/?evening=17")
+  tab.set_reduced_motion(true)
+  tab.set_frame_rate(1)
+  for call in List.filled(4, "4 4 4") + ["12 6 5 4"] { send_and_skip(tab, call) }
+  for (width, height) in [(1280, 800), (390, 800), (1366, 650), (1000, 620)] {
+    tab.resize(width, height)
+    expect tab.count(css(".stars li")) == 3 and (width, collisions(tab, has_skipped: true)) == (width, [])
   }
 }
 

@@ -12,17 +12,21 @@ ul { display: grid; gap: 0.25rem; min-height: 18rem; margin: 0; padding: 0 }
 
 .pleased { background: linear-gradient(90deg, #5a431f, var(--card) 45%) }
 
-.who { display: grid; grid-template-columns: auto 1fr auto; align-items: center; column-gap: 0.5rem }
+.who { display: grid; grid-template-columns: auto 1fr auto; align-items: center; column-gap: 0.4rem }
 h3 { margin: 0; color: var(--voice); font-size: 1.05rem; line-height: 1.2 }
 .name { min-height: 0; margin: -0.3rem; padding: 0.3rem; color: inherit; font: inherit; text-decoration: underline dotted; text-underline-offset: 0.15em }
 .name:hover { text-decoration-style: solid }
 .verdict { display: flex; align-items: center; gap: 0.15rem; color: var(--muted-foreground); font-size: 0.78rem; font-style: italic }
 .pleased .verdict { color: var(--gold); font-style: normal; font-weight: 600 }
 .hint { min-height: 0; margin: -0.3rem; padding: 0.3rem; font-size: 0.78rem }
+.naming { font-size: 0.72rem; white-space: nowrap }
+.naming-right { color: var(--gold) }
+.naming-wrong { color: var(--ember) }
 
-.thinking { grid-area: 2 / 1 / 3 / -1; display: flex; align-items: center; justify-content: space-between; gap: 0.25rem; font-size: 0.78rem; line-height: 1.15 }
+.thinking { grid-area: 2 / 1 / 3 / -1; display: flex; align-items: end; justify-content: space-between; gap: 0.25rem; font-size: 0.78rem; line-height: 1.15 }
 .thinking p { margin: 0 }
 .about { color: var(--muted-foreground) }
+.revealed { align-items: start }
 .fallen { color: var(--ember) }
 
 /* Both words take the same room, so that nothing moves as the call is shaped. */

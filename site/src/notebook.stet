@@ -53,7 +53,10 @@ view Entry(herder: Herder) {
         </button>
       </h3>
       <Verdict herder={herder}/>
-      if not game.so_far.calls.is_empty() and insight != :taste {
+      if game.triumph is some(won) {
+        naming = game.so_far.naming(won.calls, herder)
+        <span class="naming naming-{naming.name}">"guess {naming.name}"</span>
+      } else if not game.so_far.calls.is_empty() and insight != :taste {
         <HintButton alp={alp} is_first={insight == :nothing}/>
       }
       <Thinking card={@card}/>
@@ -70,14 +73,14 @@ view Thinking(card: Card) {
   marks = marking.marks_on(herder.alp)
   standing = marks.standing_guess(card)
 
-  <div class="thinking">
+  <div class="thinking" class.revealed={insight == :taste}>
     <div aria-live="polite">
       // A guess takes the place of the herder's distance, which is on their card too.
       if insight != :nothing or marks.guess is none { <p class="about">{describe(herder)}</p> }
-      if standing is some(liking) {
-        <p class="guess">"Guess: {liking.wish}"</p>
-      } else if marks.guess is some(liking) {
-        <p class="guess fallen">"Ruled out: {liking.wish}"</p>
+      if game.triumph is none and marks.guess is some(liking) {
+        <p class="guess" class.fallen={standing is none}>
+          "{if standing is none { "Ruled out" } else { "Guess" }}: {liking.wish}"
+        </p>
       }
     </div>
     if insight == :taste {

@@ -1,6 +1,6 @@
 // What the player has done on one evening. Everything else is worked out from this.
 import json { Json }
-import ./evening { Alp, Evening }
+import ./evening { Alp, Evening, Herder }
 import ./exchange { Exchange }
 import ./horn { Phrase }
 import ./repertoire
@@ -58,9 +58,33 @@ pub fn Sitting.insight(self, about: Alp) -> Insight {
   }
 }
 
-pub data Triumph { calls: Int, hints: Int }
+pub type Naming = right | wrong | missing
+
+// How the guess that went with this call compares with the herder's taste.
+pub fn Sitting.naming(self, call: Int, herder: Herder) -> Naming {
+  guess = @sent().first_where(it => it.call == call and it.alp == herder.alp) else return :missing
+  if guess.taste == herder.taste { :right } else { :wrong }
+}
+
+pub data Triumph { calls: Int, hints: Int, has_named_all: Bool }
 
 pub fn Triumph.is_by_daylight(self) -> Bool { @calls < calls_of_daylight }
+
+pub table Star | title: Str {
+  daylight | "before nightfall"
+  unaided | "no hints"
+  naming | "every taste named"
+}
+
+pub fn Triumph.earns(self, star: Star) -> Bool {
+  match star {
+    :daylight => @is_by_daylight()
+    :unaided => @hints == 0
+    :naming => @has_named_all
+  }
+}
+
+pub fn Triumph.stars(self) -> Int { Star.all.count(star => @earns(star)) }
 
 // What it took to light the range for the first time.
 pub fn Sitting.triumph(self, tonight: Evening) -> Triumph? {
@@ -73,7 +97,8 @@ pub fn Sitting.triumph(self, tonight: Evening) -> Triumph? {
   }
 
   first_win = try @calls.find_where(call => tonight.is_won_by(call))
-  Triumph { calls: first_win + 1, hints: @hints.size }
+  has_named_all = tonight.herders.all(herder => @naming(first_win + 1, herder) == :right)
+  Triumph { calls: first_win + 1, hints: @hints.size, has_named_all }
 }
 
 pub fn Sitting.misses(self, tonight: Evening) -> Int {
