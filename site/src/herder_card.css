@@ -1,8 +1,9 @@
-.herder-card { width: 74rem; max-width: calc(100vw - 1rem); max-height: calc(100dvh - 1rem); padding: 1rem clamp(0.7rem, 2vw, 1.4rem) }
+.herder-card { width: 74rem; max-width: calc(100vw - 1rem); max-height: calc(100dvh - 1rem); padding: 0 clamp(0.7rem, 2vw, 1.4rem) 1rem; scroll-padding-top: 4rem }
 
-header { display: flex; align-items: center; gap: 0.8rem }
+/* A phone has no Escape, so Close stays in reach as the card scrolls. */
+header { position: sticky; top: 0; z-index: 1; display: flex; align-items: center; gap: 0.8rem; margin: 0; padding-block: 0.7rem 0.4rem; background: var(--popover) }
 header p { flex: 1; margin: 0; color: var(--muted-foreground); font-size: 0.87rem }
-h2 { margin: 0; color: var(--voice); font-size: 1.5rem }
+h2 { flex: none; margin: 0; color: var(--voice); font-size: 1.5rem }
 h3 { margin: 0 0 0.3rem; font-size: 1.05rem }
 h4 { margin: 0 0.4rem; color: var(--gold); font-size: 0.8rem }
 ul { margin: 0; padding: 0; list-style: none }
@@ -21,7 +22,7 @@ ul { margin: 0; padding: 0; list-style: none }
 .hinted { border-color: var(--gold); background: #ffd16610 }
 
 .taste { display: grid; grid-template-columns: minmax(0, 1fr) auto; border-radius: 0.4rem }
-.taste button { display: flex; align-items: center; gap: 0.4rem; min-height: 1.85rem; padding: 0.1rem 0.4rem; border-radius: 0.4rem; font: inherit; line-height: 1.2; text-align: start; white-space: normal }
+.taste button { display: flex; align-items: center; justify-content: start; gap: 0.4rem; min-height: 1.85rem; padding: 0.1rem 0.4rem; border-radius: 0.4rem; font: inherit; line-height: 1.2; text-align: start; white-space: normal }
 .taste button:not([aria-disabled="true"]):hover { background: #ffffff18 }
 .taste :global(svg) { flex: none; color: var(--muted-foreground) }
 .pick[aria-disabled="true"] { opacity: 1 }
@@ -36,7 +37,7 @@ ul { margin: 0; padding: 0; list-style: none }
 .reason { display: block; font-size: 0.72rem }
 
 @media (pointer: coarse) {
-  .taste button { justify-content: start; min-width: 2.5rem; min-height: 2.5rem }
+  .taste button { min-width: 2.5rem; min-height: 2.5rem }
   .taste .cross { justify-content: center }
 }
 

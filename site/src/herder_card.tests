@@ -48,6 +48,39 @@ test "Escape closes the card without skipping ahead, and keys blow nothing while
   expect tab.is_disabled("Call across the valley") and on_ladder(tab) == "4, 10, 8"
 }
 
+test "a full card shows whole on a laptop, and on a phone nothing is cut off" {
+  set_time_limit(120s)
+  tab = open_tab("/?evening=17")
+  tab.set_reduced_motion(true)
+  tab.set_frame_rate(1)
+  for _ in 0..4 { send_and_skip(tab, "4 4 4") }
+  tab.click("Vreni’s card")
+  for width in [1280, 390] {
+    tab.resize(width, 800)
+    frame = tab.bounding_box(css("dialog"))
+    parts = tab.bounding_boxes(css(".herder-card .tile, .calls li, .taste, .wish"))
+    expect parts.size == 4 + 4 + 23 + 23
+    expect frame.x >= 0.0 and frame.x + frame.width <= F64(width)
+    expect frame.y >= 0.0 and frame.y + frame.height <= 800.0
+    expect parts.all(box => box.x >= frame.x and box.x + box.width <= frame.x + frame.width)
+    expect not tab.overflows_horizontally(css("dialog"))
+    expect not tab.overflows_horizontally(css("html"))
+    if width == 1280 {
+      expect parts.all(box => box.y >= frame.y and box.y + box.height <= frame.y + frame.height)
+    }
+  }
+}
+
+test "a double click on a name opens the card, and marks nothing" {
+  tab = open_tab("/?evening=17")
+  tab.set_reduced_motion(true)
+  tab.resize(1280, 800)
+  tab.double_click("Ueli’s card")
+  expect tab.count(css(".herder-card")) == 1 and tab.count(css(".guessed, .crossed")) == 0
+  tab.double_click("Guess just 3 notes")
+  expect tab.texts(css(".guessed .wish")) == ["just 3 notes"]
+}
+
 test "a hint marks its group on that herder's card alone" {
   tab = open_tab("/")
   send_and_skip(tab, "4 4 4")
