@@ -3,6 +3,7 @@ import icons { Icon }
 import widgets/dialog
 import ./evening { summer_evenings }
 import ./game
+import ./sitting { Star }
 
 pub view EveningPicker() {
   var is_open = false
@@ -14,18 +15,25 @@ pub view EveningPicker() {
 }
 
 view Calendar(on.close) {
+  // An evening that hasn't been won has none, and one that has may have 0.
+  live stars = List.filled_by(summer_evenings, index => game.triumph_on(index + 1)?.stars())
+  live total = @stars.sum(earned => earned else 0)
+
   <dialog.Dialog aria-label="Choose an evening" on.close={on.close()}>
     <h2>"A summer on the alp"</h2>
     <p class="muted">
       "Each evening is the same for everyone, so you can challenge a friend to one. Those that you’ve lit are gold."
     </p>
+    <p class="total"><Icon name={icons.star}/>"{@total.with_noun("star", "stars")} this summer"</p>
     <div class="evenings">
       for number in 1..=summer_evenings {
-        is_won = game.is_won(number)
+        earned = @stars[number - 1]
+        is_won = earned is not none
         <button
           class="plain"
           class.won={is_won}
           aria-label={if is_won { "Go to evening {number}, lit" } else { "Go to evening {number}" }}
+          aria-description={earned?.with_noun("star", "stars")}
           aria-current={number == game.tonight.number}
           autofocus={number == game.tonight.number}
           on.click={
@@ -34,9 +42,18 @@ view Calendar(on.close) {
           }
         >
           {number}
+          if earned is some(count) { <Stars earned={count}/> }
         </button>
       }
     </div>
     <footer><button on.click={on.close()}>"Close"</button></footer>
   </dialog.Dialog>
+}
+
+view Stars(earned: Int) {
+  <span class="stars">
+    for place in 0..Star.all.size {
+      <Icon name={icons.star} class={if place < earned { "earned" } else { "missed" }}/>
+    }
+  </span>
 }

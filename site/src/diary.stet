@@ -2,7 +2,7 @@
 import json { Json }
 import ./evening { Alp, Evening, EveningNumber }
 import ./horn { Phrase }
-import ./sitting { Sitting }
+import ./sitting { Sitting, Triumph }
 import ./taste { Taste }
 
 pub type Diary {
@@ -55,8 +55,9 @@ spec fn differs_only_on(number: EveningNumber, now: Diary, was: Diary) -> Bool {
   }
 }
 
-pub fn Diary.is_won(self, number: EveningNumber) -> Bool {
-  claim result == any call in @sitting(number).calls { Evening(number).is_won_by(call) }
+pub fn Diary.triumph(self, number: EveningNumber) -> Triumph? {
+  claim (result is not none) == any call in @sitting(number).calls { Evening(number).is_won_by(call) }
 
-  @sittings.get(number) is some(played) and played.triumph(Evening(number)) is not none
+  played = try @sittings.get(number)
+  played.triumph(Evening(number))
 }

@@ -66,8 +66,8 @@ pub live judged_calls: List<Phrase> = if @latest is none or @is_heard_by_all {
 live first_win = @so_far.triumph(@tonight)
 pub live triumph: Triumph? = if @first_win is some(won) and won.calls <= @judged_calls.size { won } else { none }
 
-pub fn is_won(which: EveningNumber) -> Bool {
-  if which == @number { @triumph is not none } else { @saved.is_won(which) }
+pub fn triumph_on(which: EveningNumber) -> Triumph? {
+  if which == @number { @triumph } else { @saved.triumph(which) }
 }
 
 // The shadow takes five seconds to climb after each call.

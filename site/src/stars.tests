@@ -1,5 +1,6 @@
-import test_tabs { BrowserTab, css, open_tab, wait }
-import ./playing { Silence, guess, send, send_and_skip }
+import test_tabs { BrowserTab, css, open_blank_tab, open_tab, wait }
+import ./notation { notes }
+import ./playing { Silence, evidence, guess, send, send_and_skip }
 import ./speaker { Speaker }
 
 with test_tabs, Speaker = Silence {}
@@ -10,6 +11,15 @@ fn earned(tab: BrowserTab) -> List<Text> {
 
 fn namings(tab: BrowserTab) -> List<Text> {
   tab.texts(css(".naming")).map(words => words.replace("guess ", ""))
+}
+
+// The calendar's total, and the stars that it draws on each of these evenings.
+fn on_calendar(tab: BrowserTab, nights: [Int]) -> (Text, List<Int>) {
+  tab.press_in(css("main > header button[aria-haspopup]"), "enter")
+  total = tab.texts(css(".total")).join("")
+  drawn = nights.map(night => tab.count(css(".evenings button:nth-child({night}) .earned")))
+  tab.press("escape")
+  (total, drawn)
 }
 
 test "stars come with the outcome, and go by the guesses that went with the call" {
@@ -31,7 +41,10 @@ test "stars come with the outcome, and go by the guesses that went with the call
   wait(3.3s)
   expect tab.count(css(".stars, .naming")) == 0
     and tab.texts(css(".guess"))[0] == "Guess: just 3 notes"
+  expect on_calendar(tab, [1]) == ("0 stars this summer", [0])
   wait(0.3s)
+  count = if takes_hint { 2 } else { 3 }
+  expect on_calendar(tab, [1]) == ("{count} stars this summer", [count])
   expect earned(tab).join(", ") == stars and namings(tab) == ["right", "right", "right"]
 }
 
@@ -60,4 +73,45 @@ test "only the first winning call can name the tastes, and not one before or aft
   send_and_skip(tab, "4 10 8--")
   expect earned(tab) == ["before nightfall", "no hints"]
   expect namings(tab) == ["right", "right", "missing"]
+}
+
+// This is spelled out, so that it stays the text that was saved before there were guesses.
+fn old_entry(night: Int, calls: [Str], hints: Str) -> Text {
+  saved = calls.map(call => {
+    played = notes(call).map(note => "\{\"harmonic\":{note.harmonic},\"beats\":{note.beats}\}")
+    "[{played.join(",")}]"
+  })
+
+  "[{night},\{\"calls\":[{saved.join(",")}],\"hints\":[{hints}]\}]"
+}
+
+fn open_old_diary(entries: [Text]) -> BrowserTab {
+  tab = open_blank_tab()
+  tab.store(:local, "alphorn", "\{\"last_played\":17,\"sittings\":[{entries.join(",")}]\}")
+  tab.visit("/")
+  tab
+}
+
+test "evenings that were won before there were stars get those that they earned" {
+  late = ["4 4 4", "4 4 4", "4 4 4", "4 4 4", "4 4 4", "4 4 4", "4 4 4", "4 10 8--"]
+  tab = open_old_diary([
+    old_entry(1, late, ""),
+    old_entry(3, ["4 11 5"], ""),
+    old_entry(17, ["4 10 8"], `"vreni"`),
+  ])
+  expect tab.count(css(".toast")) == 0
+  expect on_calendar(tab, [1, 3, 17]) == ("3 stars this summer", [1, 2, 0])
+  tab.click("Vreni’s card")
+  expect evidence(tab) == ([], ["Call 1"], 1) and tab.count(css(".ruled-out")) == 0
+  expect tab.texts(css(".hinted h4")) == ["Opening · hinted"]
+}
+
+test "a win with no stars is still gold, and a screen reader is told each evening's" {
+  late = List.filled(7, "4 4 4"[..]) + ["4 10 8--"]
+  tab = open_old_diary([old_entry(1, late, `"ueli"`), old_entry(3, ["4 11 5"], `"ueli"`)])
+  tab.click("Evening 17")
+  expect tab.texts(css(".won")) == ["1", "3"] and tab.is_visible("1 star this summer")
+  told =
+    ["1, lit", "2", "3, lit"].map(it => tab.attribute("Go to evening {it}", "aria-description"))
+  expect told == ["0 stars", none, "1 star"]
 }
