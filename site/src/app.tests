@@ -28,6 +28,12 @@ test "the help gives each taste's own words, under its own heading" {
   expect headings.map(heading => lines.find(heading)) == [0, 6, 10, 15, 19, 22, 25, 28]
 }
 
+test "the help explains cards, guesses and stars" {
+  tab = open_tab("/")
+  tab.click("How to play")
+  expect tab.texts(css(".help p b")) == ["Cards.", "Guesses.", "Stars."]
+}
+
 test "the page fits a phone, from the first screen to the last" {
   tab = open_tab("/?evening=3")
   tab.set_frame_rate(4)

@@ -52,6 +52,19 @@ view Instructions() {
       "It can always be done. Night falls on your eighth call, but the herders stay up."
     </li>
   </ol>
+  <h3>"Cards, guesses and stars"</h3>
+  <p>
+    <b>"Cards. "</b>
+    "Press a herder’s name in “Their answers” to see their answers, your calls and every taste. Cross tastes off and pick one guess, at no cost. Their row says whether the call on the ladder meets it."
+  </p>
+  <p>
+    <b>"Guesses. "</b>
+    "Your guesses go with each call that you send, and only those are tested. One is ruled out if an answer lacks it, a lit call lacks it, or an unmoved call has it. One that stands may still be wrong."
+  </p>
+  <p>
+    <b>"Stars. "</b>
+    "Earn one for winning before nightfall, one for using no hints, and one for naming every taste, by sending the right guess for each herder with your first winning call."
+  </p>
   <h3>"Keys"</h3>
   <p>"The row from A to L blows the notes. Then, on the ladder:"</p>
   <shortcuts.Sheet commands={keyboard.commands}/>
