@@ -2,7 +2,7 @@
 import json { Json }
 import ./evening { Alp, Evening, EveningNumber }
 import ./horn { Phrase }
-import ./sitting { Sitting, Triumph }
+import ./sitting { Guess, Sitting, Triumph }
 import ./taste { Taste }
 
 pub type Diary {
@@ -10,6 +10,7 @@ pub type Diary {
   pub readonly sittings: Map<Int, Sitting> = Map(),
 }
   claim every method { keeps_calls(old self, self) }
+  claim every method { keeps_guesses(old self, self) }
 
 pub Diary is Json
 
@@ -19,6 +20,15 @@ spec fn keeps_calls(was: Diary, now: Diary) -> Bool {
     now.sittings.get(number) is some(kept)
       and played.calls.size <= kept.calls.size
       and kept.calls[..played.calls.size] == played.calls
+  }
+}
+
+// What went with a call never changes, so no guess can be taken back, or added afterward.
+spec fn keeps_guesses(was: Diary, now: Diary) -> Bool {
+  every number, played in was.sittings {
+    now.sittings.get(number) is some(kept) and every guess: Guess {
+      guess.call > played.calls.size or kept.sent().has(guess) == played.sent().has(guess)
+    }
   }
 }
 
@@ -35,6 +45,11 @@ pub fn Diary.sitting(self, number: EveningNumber) -> Sitting {
 pub fn Diary.add_call(edit self, number: EveningNumber, call: Phrase, guesses: Map<Alp, Taste>) {
   claim @sitting(number).calls == (old self).sitting(number).calls + [call]
   claim @sitting(number).hints == (old self).sitting(number).hints
+  claim every guess: Guess {
+    guess.call != @sitting(number).calls.size
+      or @sitting(number).sent().has(guess) == (guesses.get(guess.alp) == guess.taste)
+  }
+
   claim differs_only_on(number, self, old self)
 
   @sittings.get_or_insert(number, Sitting {}).add_call(call, guesses)
@@ -56,7 +71,8 @@ spec fn differs_only_on(number: EveningNumber, now: Diary, was: Diary) -> Bool {
 }
 
 pub fn Diary.triumph(self, number: EveningNumber) -> Triumph? {
-  claim (result is not none) == any call in @sitting(number).calls { Evening(number).is_won_by(call) }
+  claim (result is not none)
+    == any call in @sitting(number).calls { Evening(number).is_won_by(call) }
 
   played = try @sittings.get(number)
   played.triumph(Evening(number))

@@ -108,6 +108,8 @@ pub fn Exchange.lit_alps(self, now: Int) -> List<Alp> {
 
 // The herders whose answers haven't arrived yet.
 pub fn Exchange.awaited_alps(self, now: Int) -> List<Alp> {
+  claim every reply in @replies { result.has(reply.alp) == (now < reply.answered_at) }
+
   @replies.filter(reply => now < reply.answered_at).map(reply => reply.alp)
 }
 

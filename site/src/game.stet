@@ -64,7 +64,12 @@ pub live judged_calls: List<Phrase> = if @latest is none or @is_heard_by_all {
 }
 
 live first_win = @so_far.triumph(@tonight)
-pub live triumph: Triumph? = if @first_win is some(won) and won.calls <= @judged_calls.size { won } else { none }
+
+pub live triumph: Triumph? = if @first_win is some(won) and won.calls <= @judged_calls.size {
+  won
+} else {
+  none
+}
 
 pub fn triumph_on(which: EveningNumber) -> Triumph? {
   if which == @number { @triumph } else { @saved.triumph(which) }

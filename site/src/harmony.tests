@@ -123,7 +123,8 @@ test "the outcome with its stars covers nothing either, after four misses" {
   for call in List.filled(4, "4 4 4") + ["12 6 5 4"] { send_and_skip(tab, call) }
   for (width, height) in [(1280, 800), (390, 800), (1366, 650), (1000, 620)] {
     tab.resize(width, height)
-    expect tab.count(css(".stars li")) == 3 and (width, collisions(tab, has_skipped: true)) == (width, [])
+    expect tab.count(css(".stars li")) == 3
+      and (width, collisions(tab, has_skipped: true)) == (width, [])
   }
 }
 

@@ -63,8 +63,7 @@ pub fn guess(tab: BrowserTab, herder: Str, liking: Taste) {
 
 // What a herder's row says of the player's guess, and of the call on the ladder.
 pub fn row(tab: BrowserTab, alp: Alp) -> List<Text> {
-  tab
-    .texts(css(".entry.alp-{alp.name} .guess, .entry.alp-{alp.name} .check"))
+  tab.texts(css(".entry.alp-{alp.name} .guess, .entry.alp-{alp.name} .check"))
     .map(words => words.replace(" on the ladder", ""))
 }
 

@@ -14,8 +14,8 @@ pub data Guess { call: Int, alp: Alp, taste: Taste }
 
 pub Guess is Json
 
-// A herder is listed once for each hint that was taken about them. The guesses are none until one is
-// sent, so that an evening without any is saved as it always was.
+// A herder is listed once for each hint that was taken about them. The guesses are none until one
+// is sent, so that an evening without any is saved as it always was.
 pub data Sitting { calls: List<Phrase> = [], hints: List<Alp> = [], guesses: List<Guess>? = none }
   where guesses is none or (guesses is some(sent) and are_in_order(sent, calls.size))
 
@@ -35,7 +35,9 @@ fn Guess.is_before(self, other: Guess) -> Bool {
   @call < other.call or (@call == other.call and Int(@alp) < Int(other.alp))
 }
 
-pub fn Sitting.sent(self) -> [Guess] { if @guesses is some(sent) { sent } else { [] } }
+pub fn Sitting.sent(self) -> [Guess] {
+  if @guesses is some(sent) { sent } else { [] }
+}
 
 pub fn Sitting.add_call(edit self, call: Phrase, standing: Map<Alp, Taste>) {
   number = @calls.size + 1
@@ -62,6 +64,10 @@ pub type Naming = right | wrong | missing
 
 // How the guess that went with this call compares with the herder's taste.
 pub fn Sitting.naming(self, call: Int, herder: Herder) -> Naming {
+  claim (result == :right) == @sent().has(Guess { call, alp: herder.alp, taste: herder.taste })
+  claim (result == :missing)
+    == every guess in @sent() { guess.call != call or guess.alp != herder.alp }
+
   guess = @sent().first_where(it => it.call == call and it.alp == herder.alp) else return :missing
   if guess.taste == herder.taste { :right } else { :wrong }
 }
@@ -71,12 +77,16 @@ pub data Triumph { calls: Int, hints: Int, has_named_all: Bool }
 pub fn Triumph.is_by_daylight(self) -> Bool { @calls < calls_of_daylight }
 
 pub table Star | title: Str {
-  daylight | "before nightfall"
-  unaided | "no hints"
-  naming | "every taste named"
+  daylight     | "before nightfall"
+  unaided      | "no hints"
+  naming       | "every taste named"
 }
 
 pub fn Triumph.earns(self, star: Star) -> Bool {
+  claim if star == :daylight { result == (@calls <= 7) }
+  claim if star == :unaided { result == (@hints == 0) }
+  claim if star == :naming { result == @has_named_all }
+
   match star {
     :daylight => @is_by_daylight()
     :unaided => @hints == 0
@@ -94,6 +104,12 @@ pub fn Sitting.triumph(self, tonight: Evening) -> Triumph? {
       and won.hints == @hints.size
       and tonight.is_won_by(@calls[won.calls - 1])
       and every earlier in @calls[..won.calls - 1] { not tonight.is_won_by(earlier) }
+  }
+
+  claim if result is some(won) {
+    won.has_named_all == every herder in tonight.herders {
+      @sent().has(Guess { call: won.calls, alp: herder.alp, taste: herder.taste })
+    }
   }
 
   first_win = try @calls.find_where(call => tonight.is_won_by(call))
@@ -120,4 +136,10 @@ pub fn Sitting.latest_exchange(self, tonight: Evening) -> Exchange? {
   call = try @calls.last()
   earlier_misses = @calls[..@calls.size - 1].count(earlier => not tonight.is_won_by(earlier))
   Exchange(tonight, call, earlier_misses)
+}
+
+// An exchange holds every verdict, every answer and when each arrives.
+pub proof fn guesses_change_no_reply(one: Sitting, other: Sitting, tonight: Evening) {
+  require one.calls == other.calls
+  claim one.latest_exchange(tonight) == other.latest_exchange(tonight)
 }
