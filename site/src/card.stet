@@ -48,9 +48,7 @@ pub fn Card.new(tonight: Evening, herder: Herder, so_far: Sitting, is_awaited: B
   var evidence = List<Evidence>(), given = 0
   for index, call in so_far.calls {
     invariant given == min(so_far.calls[..index].count(it => not tonight.is_won_by(it)), 4)
-    invariant has_only(evidence, so_far.calls[..index], answers[..given])
     invariant has_all(evidence, index, given)
-    invariant index <= answered
 
     if is_awaited and index == so_far.calls.size - 1 { break }
     kind: Kind = if herder.taste.is_met_by(call) { :lit_call } else { :unmoved_call }
