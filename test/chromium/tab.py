@@ -50,6 +50,7 @@ def open_tab(address, preamble=""):
 class Tab:
     def __init__(self, browser):
         self.browser, self.session, self.last_id = browser, {}, 0
+        self.has_navigated = False
         target = self.command("Target.createTarget", url="about:blank")
         self.session = self.command("Target.attachToTarget", flatten=True, **target)
 
@@ -68,7 +69,9 @@ class Tab:
         while (byte := self.browser.stdout.read(1)) != b"\0":
             assert byte, "Chromium has stopped"
             message += byte
-        return json.loads(message)
+        parsed = json.loads(message)
+        self.has_navigated |= parsed.get("method") == "Page.frameNavigated"
+        return parsed
 
     def evaluate(self, expression):
         reply = self.command("Runtime.evaluate", expression=expression, returnByValue=True, awaitPromise=True)
@@ -85,7 +88,11 @@ class Tab:
 
     def reload(self):
         self.evaluate("window.isStale = true")
+        self.has_navigated = False
         self.command("Page.reload")
+        # A question that's put to the old page as it goes is never answered.
+        while not self.has_navigated:
+            self.next_message()
         assert self.becomes_true("!window.isStale && document.querySelector('#ladder')"), "the page didn't reload"
 
     def box_of(self, selector):
