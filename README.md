@@ -75,6 +75,11 @@ dropped without a notice, and what was ruled out stays so.
 - Damage that leaves another playable note, or an unplayed evening's number, can't be told from play.
   If it gives two entries the same number, either could be the true one, so neither is kept and the
   notice names that evening. This is the one way that damage to an evening can cost another.
+- Nor can damage that leaves another guess that could have been sent, or other marks that could have
+  been made.
+- If nothing can be saved, marks last for that visit, with no notice of their own.
+- A page from before there were guesses, if it's still open, drops them from the diary when it saves.
+  It keeps the calls and the hints.
 
 ## The rules that it keeps
 
@@ -129,10 +134,36 @@ skips ahead, reloads, changes evening or calls from another tab.
 - Only tested: that the page sends nothing during that wait, and shows nothing early. game.tests
   sends calls at all sorts of moments, and compares the page with its model.
 
+**A herder's true taste is never ruled out, and no card, row or star gives away more than the player
+has heard or been told.**
+- Proved: no card rules out its herder's taste. A taste is ruled out exactly when it has gone with a
+  call as this herder's guess and something on the card contradicts it, and the reason is the first
+  such thing in the card's list.
+- Proved: a card lists each call that its herder has answered and each answer that those have earned,
+  and nothing else, once it's told whether the latest answer is awaited. An answer is awaited exactly
+  until it's due.
+- Only tested: that the page tells it so, that the list is in the order that things came, and what
+  the cards, the rows and the calendar show, and when. deducing.tests plays generated marks, hints
+  and calls on the page, and compares the rows, the cards and the outcome's stars with a plain model.
+
+**Marks and guesses never change a verdict, an answer or when it arrives.**
+- Proved: the latest call's verdicts, answers and times depend on the evening and its calls alone.
+- Proved: picking, dropping, crossing off and restoring each do just what they say, and a guess is
+  never crossed off. A guess stands exactly until it's ruled out.
+- Only tested: that a revealed herder's marks and a ruled-out taste can't be changed, that the page
+  sends the guesses that stand, and saving marks, sharing them among tabs and dropping damaged ones.
+
+**Each star is earned by itself.**
+- Proved: one is earned exactly when the first win came in seven calls or fewer, one when no hint was
+  taken, and one when every herder's true taste went with that call. A guess is called right exactly
+  when it was the true taste, and missing exactly when there was none.
+- Only tested: counting the stars, and the summer's total.
+
 **Evenings that people have played stay as they are.**
-- Proved: a call or a hint is added to its own evening in the diary, and changes no other. None of
-  a diary's methods loses a call. An evening is won exactly when one of its calls pleased everyone,
-  and the win is counted at the first that did.
+- Proved: a call or a hint is added to its own evening in the diary, and changes no other. A call is
+  recorded with just the guesses that it was given. None of a diary's methods loses a call, or changes
+  which guesses went with one. An evening is won exactly when one of its calls pleased everyone, and
+  the win is counted at the first that did.
 - The proofs stop at the diary in memory, and don't keep game.stet from saving another in its place.
   Saving it, keeping each evening's ladder and play in several tabs are only tested.
 - Only tested: that all hundred evenings have the hidden phrase, the tastes and the answers that
@@ -152,8 +183,9 @@ real synthesizer. Hints and the outcome's words are only tested too.
 
 The claims about breath and timing count beats with the code's own `total_beats`, which is only
 tested. That the outcome and the header cover no herder, name or fire is only tested, in windows
-from 320 to 2,560 pixels wide, with one set of fonts. Nothing checks the picture's colors apart from
-the peaks' glow, and nobody has yet judged the sound by ear.
+from 320 to 2,560 pixels wide, with one set of fonts. The card's fit is tested at 1,280 and 390.
+Nothing checks the picture's colors apart from the peaks' glow and a traced note's outline, in
+test/tracing.py. Nobody has yet judged the sound by ear, or tried a real screen reader.
 
 ## The code
 
@@ -161,13 +193,13 @@ It's all in site/src.
 
 | Part | Files |
 |-|-|
-| The rules, with no vars or views | horn, taste, taste_meaning, composer, evening, repertoire, exchange, score, score_meaning, draft, sitting, diary, entries, salvage |
-| State and input | game, shaping, keyboard |
+| The rules, with no vars or views | horn, taste, taste_meaning, composer, evening, repertoire, exchange, score, score_meaning, draft, sitting, card, marks, diary, entries, salvage |
+| State and input | game, shaping, marking, keyboard |
 | Sound | speaker, synthesizer, voice |
 | The picture | valley, landscape, terrain, figures, harmony |
-| The controls | app, call_panel, ladder, notebook, past_calls, sketch, calendar, help |
+| The controls | app, call_panel, ladder, notebook, herder_card, past_calls, sketch, calendar, help |
 
-An evening is worked out from its number, and only calls and hints are saved. So a change to the
+An evening is worked out from its number, and only what the player did is saved. So a change to the
 composer, the list of tastes or Stet's seeded numbers could undo an evening that someone has won.
 summer.tests fails if one does. Mend the code then, and leave golden/summer.txt as it is.
 
