@@ -62,7 +62,7 @@
 /* The outline lies over the player's notes, which shrink to fit inside it. */
 .traced::after { content: ""; position: absolute; inset: 0; z-index: 2; border: 2.5px solid; border-radius: inherit; box-shadow: 0 0 0 1.5px var(--card), inset 0 0 0 1.5px var(--card) }
 #ladder:has(.tracing) .bar { margin: 4px; box-shadow: none }
-#ladder:has(.tracing) .bar[aria-current="true"] { outline: 1.5px solid var(--foreground); outline-offset: 5.5px }
+#ladder:has(.tracing) .bar[aria-current="true"] { outline: 1.5px solid var(--foreground); outline-offset: 6.5px }
 
 .playhead { height: 100%; border-right: 2px solid var(--gold); background: linear-gradient(90deg, transparent, #ffd16622) }
 
