@@ -39,7 +39,7 @@ table Command | keys: Str {
 type Steps = List<Step> where it.size <= 10
 
 fn go_to(tab: BrowserTab, night: Night) {
-  tab.press_in(css("[aria-haspopup=dialog]"), "enter")
+  tab.press_in(css("main > header [aria-haspopup=dialog]"), "enter")
   tab.press_in(css(".evenings button", text: "{night}"), "enter")
 }
 
