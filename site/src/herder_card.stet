@@ -6,7 +6,6 @@ import ./evening { Alp }
 import ./game
 import ./horn
 import ./marking
-import ./marks { Stroke }
 import ./notebook { Answers }
 import ./sketch { Sketch }
 import ./taste { Feature, Taste }
@@ -98,11 +97,6 @@ view Group(card: Card, feature: Feature) {
 
 // The buttons are never really disabled, or one that has the focus could lose it.
 view Choice(card: Card, liking: Taste) {
-  // The second half of a double click on the herder's name would land here, and is ignored.
-  fn press(stroke: Stroke, click_count: Int) {
-    if click_count < 2 { marking.mark(card, stroke, liking) }
-  }
-
   alp = card.herder.alp
   marks = marking.marks_on(alp)
   reason = card.reason_against(liking).map(piece => explain(piece, alp))
@@ -122,7 +116,7 @@ view Choice(card: Card, liking: Taste) {
       aria-description={if is_crossed { "Crossed off" } else { reason }}
       aria-pressed={is_guess}
       aria-disabled={is_fixed}
-      on.click={press(if is_guess { :drop } else { :pick }, event.click_count)}
+      on.click={marking.mark(card, if is_guess { :drop } else { :pick }, liking)}
     >
       <Icon
         name={
@@ -144,7 +138,7 @@ view Choice(card: Card, liking: Taste) {
       class="plain cross"
       aria-label="{if is_crossed { "Restore" } else { "Cross off" }} {liking.wish}"
       aria-disabled={is_fixed}
-      on.click={press(if is_crossed { :restore } else { :cross_off }, event.click_count)}
+      on.click={marking.mark(card, if is_crossed { :restore } else { :cross_off }, liking)}
     >
       <Icon name={if is_crossed { icons.undo_2 } else { icons.x }}/>
     </button>

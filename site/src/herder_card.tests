@@ -77,8 +77,6 @@ test "a double click on a name opens the card, and marks nothing" {
   tab.resize(1280, 800)
   tab.double_click("Ueli’s card")
   expect tab.count(css(".herder-card")) == 1 and tab.count(css(".guessed, .crossed")) == 0
-  tab.double_click("Guess just 3 notes")
-  expect tab.texts(css(".guessed .wish")) == ["just 3 notes"]
 }
 
 test "a hint marks its group on that herder's card alone" {
