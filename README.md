@@ -39,6 +39,10 @@ It's written in Stet, whose pages are experimental. It has been tried only in Ch
 - **Earn up to three stars:** for winning before nightfall, for winning with no hints, and for naming
   every taste, which means that each herder's true taste went with the first winning call as your
   guess. The calendar shows them, and the summer's total.
+- **See how close you've come.** An evening's best is the most peaks that any one of its calls lights.
+  Until the evening is won, the calendar shows it, as "3/5" or "0/5". Your calls are numbered, and the
+  earliest that holds the best is labeled "Best so far", unless it lit none. A call counts once the
+  farthest herder has heard it, so an evening has no figure while its first call is crossing.
 
 The shadow climbs with each call. Night falls on the eighth, but nothing is lost by playing on.
 There are a hundred evenings, the same for everyone, and they don't change. The first has three
