@@ -2,6 +2,7 @@
 import router
 import storage
 import widgets/toasts
+import ./best { Best }
 import ./card { Card }
 import ./draft { Draft }
 import ./evening { Alp, Evening, EveningNumber, Herder }
@@ -74,6 +75,8 @@ pub live triumph: Triumph? = if @first_win is some(won) and won.calls <= @judged
 pub fn triumph_on(which: EveningNumber) -> Triumph? {
   if which == @number { @triumph } else { @saved.triumph(which) }
 }
+
+pub live best_so_far: Best? = best.among(@judged_calls, @tonight)
 
 // The shadow takes five seconds to climb after each call.
 pub live dusk = {

@@ -19,16 +19,21 @@ pub view PastCalls() {
 
 view PastCall(call: Phrase, number: Int) {
   admirers = game.tonight.herders.filter(herder => herder.taste.is_met_by(call))
+  is_best = game.best_so_far is some(best) and best.call == number and best.peaks > 0
 
-  <li>
+  <li class.best={is_best}>
     <button
       class="plain tile"
       aria-label="Take up call {number}"
-      aria-description={horn.spell(call)}
+      aria-description={if is_best { "Best so far: {horn.spell(call)}" } else { horn.spell(call) }}
       on.click={shaping.start_from(Draft.from_phrase(call))}
     >
       <Sketch notes={call}/>
     </button>
+    <p class="caption">
+      <span>"Call {number}"</span>
+      if is_best { <strong>"Best so far"</strong> }
+    </p>
     <p class="admirers">
       if admirers.is_empty() { "No peak lit" }
       for herder in admirers {

@@ -50,6 +50,11 @@ pub fn lit_peaks(tab: BrowserTab) -> List<Alp> {
   Alp.all.filter(alp => tab.count(css(".peak.lit[data-alp={alp.name}]")) == 1)
 }
 
+// The past calls that are labeled "Best so far", as in "Call 2".
+pub fn labeled_best(tab: BrowserTab) -> List<Text> {
+  tab.texts(css(".past .caption")).filter_map(it => it.strip_suffix("Best so far")?.trim())
+}
+
 // Opens a herder's card, presses one of its buttons, and closes it.
 pub fn press_on_card(tab: BrowserTab, herder: Str, button: Str) {
   tab.press_in("{herder}’s card", "enter")
