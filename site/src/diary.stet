@@ -1,5 +1,6 @@
 // What's kept in the browser from one visit to the next.
 import json { Json }
+import ./best { Best }
 import ./evening { Alp, Evening, EveningNumber }
 import ./horn { Phrase }
 import ./sitting { Guess, Sitting, Triumph }
@@ -76,4 +77,9 @@ pub fn Diary.triumph(self, number: EveningNumber) -> Triumph? {
 
   played = try @sittings.get(number)
   played.triumph(Evening(number))
+}
+
+pub fn Diary.best(self, number: EveningNumber) -> Best? {
+  played = try @sittings.get(number)
+  best.among(played.calls, Evening(number))
 }

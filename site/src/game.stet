@@ -78,6 +78,10 @@ pub fn triumph_on(which: EveningNumber) -> Triumph? {
 
 pub live best_so_far: Best? = best.among(@judged_calls, @tonight)
 
+pub fn best_on(which: EveningNumber) -> Best? {
+  if which == @number { @best_so_far } else { @saved.best(which) }
+}
+
 // The shadow takes five seconds to climb after each call.
 pub live dusk = {
   still_to_climb = 1.0 - F64(min(@now / 100, 50)) / 50.0

@@ -1,5 +1,5 @@
 // Steps and questions that the page tests share.
-import test_tabs { BrowserTab, css, wait }
+import test_tabs { BrowserTab, css, open_blank_tab, wait }
 import ./evening { Alp }
 import ./notation { notes }
 import ./score { Tone }
@@ -87,4 +87,21 @@ pub fn evidence(tab: BrowserTab) -> (List<Text>, List<Text>, Int) {
     tab.texts(css(".unmoved-calls small")),
     tab.count(css(".herder-card .tile")),
   )
+}
+
+// This is spelled out, so that it stays the text that was saved before there were guesses.
+pub fn old_entry(night: Int, calls: [Str], hints: Str) -> Text {
+  saved = calls.map(call => {
+    played = notes(call).map(note => "\{\"harmonic\":{note.harmonic},\"beats\":{note.beats}\}")
+    "[{played.join(",")}]"
+  })
+
+  "[{night},\{\"calls\":[{saved.join(",")}],\"hints\":[{hints}]\}]"
+}
+
+pub fn open_old_diary(entries: [Text]) -> BrowserTab {
+  tab = open_blank_tab()
+  tab.store(:local, "alphorn", "\{\"last_played\":17,\"sittings\":[{entries.join(",")}]\}")
+  tab.visit("/")
+  tab
 }

@@ -40,7 +40,7 @@ type Steps = List<Step> where it.size <= 10
 
 fn go_to(tab: BrowserTab, night: Night) {
   tab.press_in(css("main > header [aria-haspopup=dialog]"), "enter")
-  tab.press_in(css(".evenings button", text: "{night}"), "enter")
+  tab.press_in(css(".evenings button:nth-child({night})"), "enter")
 }
 
 // This compares the page only with itself, so it has no need to know what each edit does.

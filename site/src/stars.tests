@@ -1,6 +1,5 @@
-import test_tabs { BrowserTab, css, open_blank_tab, open_tab, wait }
-import ./notation { notes }
-import ./playing { Silence, evidence, guess, send, send_and_skip }
+import test_tabs { BrowserTab, css, open_tab, wait }
+import ./playing { Silence, evidence, guess, old_entry, open_old_diary, send, send_and_skip }
 import ./speaker { Speaker }
 
 with test_tabs, Speaker = Silence {}
@@ -73,23 +72,6 @@ test "only the first winning call can name the tastes, and not one before or aft
   send_and_skip(tab, "4 10 8--")
   expect earned(tab) == ["before nightfall", "no hints"]
   expect namings(tab) == ["right", "right", "missing"]
-}
-
-// This is spelled out, so that it stays the text that was saved before there were guesses.
-fn old_entry(night: Int, calls: [Str], hints: Str) -> Text {
-  saved = calls.map(call => {
-    played = notes(call).map(note => "\{\"harmonic\":{note.harmonic},\"beats\":{note.beats}\}")
-    "[{played.join(",")}]"
-  })
-
-  "[{night},\{\"calls\":[{saved.join(",")}],\"hints\":[{hints}]\}]"
-}
-
-fn open_old_diary(entries: [Text]) -> BrowserTab {
-  tab = open_blank_tab()
-  tab.store(:local, "alphorn", "\{\"last_played\":17,\"sittings\":[{entries.join(",")}]\}")
-  tab.visit("/")
-  tab
 }
 
 test "evenings that were won before there were stars get those that they earned" {
