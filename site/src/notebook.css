@@ -12,10 +12,14 @@ ul { display: grid; gap: 0.25rem; min-height: 18rem; margin: 0; padding: 0 }
 
 .pleased { background: linear-gradient(90deg, #5a431f, var(--card) 45%) }
 
-.who { display: grid; grid-template-columns: auto 1fr auto; align-items: center; column-gap: 0.4rem }
+.who { display: grid; grid-template-columns: auto 1fr auto; align-items: center; gap: 0.2rem 0.4rem }
 h3 { margin: 0; color: var(--voice); font-size: 1.05rem; line-height: 1.2 }
-.name { min-height: 0; margin: -0.3rem; padding: 0.3rem; color: inherit; font: inherit; text-decoration: underline dotted; text-underline-offset: 0.15em }
+.name { min-height: 0; margin: -5px -7px; padding: 5px 7px; color: inherit; font: inherit; text-decoration: underline dotted; text-underline-offset: 0.15em }
 .name:hover { text-decoration-style: solid }
+
+/* The name's padding reaches over its neighbors, to be easier to press, so its ring goes inside. */
+.name:focus-visible { outline-offset: -5px }
+
 .verdict { display: flex; align-items: center; gap: 0.15rem; color: var(--muted-foreground); font-size: 0.78rem; font-style: italic }
 .pleased .verdict { color: var(--gold); font-style: normal; font-weight: 600 }
 .hint { min-height: 0; margin: -0.3rem; padding: 0.3rem; font-size: 0.78rem }

@@ -126,6 +126,10 @@ class Tab:
         self.command("Input.dispatchKeyEvent", type="keyDown", text="\r", **key)
         self.command("Input.dispatchKeyEvent", type="keyUp", **key)
 
+    def escape(self):
+        for kind in ("keyDown", "keyUp"):
+            self.command("Input.dispatchKeyEvent", type=kind, key="Escape", code="Escape", windowsVirtualKeyCode=27)
+
 
 def rows_of(png):
     packed, at = b"", 8
