@@ -3,7 +3,7 @@
 import test_tabs { BrowserTab, css, open_tab, wait }
 import ./evening { Herder }
 import ./notation { phrase }
-import ./playing { Silence, lit_peaks }
+import ./playing { Silence, figures, labeled_best, lit_peaks }
 import ./repertoire { answers_of }
 
 with test_tabs, Speaker = Silence {}
@@ -20,6 +20,8 @@ data Screen {
   answering: List<Alp>,
   answers_noted: List<Int>,
   admirers: List<Text>,
+  labeled_best: List<Text>,
+  figures: List<Text>,
   is_won: Bool,
   can_send: Bool,
   says_to_wait: Bool,
@@ -60,6 +62,8 @@ fn Model.screen(self, answers: [Phrase], ms_ago: Int) -> Screen {
   reached = herders.filter(herder => since_end >= one_way_ms(herder))
   pleased = reached.filter(herder => herder.taste.is_met_by(@call()))
   judged = if reached == herders { @calls[..] } else { @calls[..@calls.size - 1] }
+  counts = judged.map(call => herders.count(herder => herder.taste.is_met_by(call)))
+  best = [counts.max()].filter_map(most => most).filter(most => most < herders.size)
   Screen {
     peaks: pleased.map(herder => herder.alp),
     beacons: pleased.size,
@@ -82,6 +86,10 @@ fn Model.screen(self, answers: [Phrase], ms_ago: Int) -> Screen {
       min(if is_awaited { @misses() - 1 } else { @misses() }, 4)
     }),
     admirers: judged.map(call => @admirers(call)),
+    labeled_best: best
+      .filter(most => most > 0)
+      .filter_map(most => counts.find(most).map(index => "Call {index + 1}")),
+    figures: best.map(most => "{@evening.number} {most}/{herders.size}"),
     is_won: judged.any(call => @wins(call)),
     can_send: @ms_to_wait() + ms_ago <= 0,
     says_to_wait: @ms_to_wait() + ms_ago > 0,
@@ -96,6 +104,8 @@ fn read_screen(tab: BrowserTab, herders: [Herder]) -> Screen {
     answering: Alp.all.filter(alp => tab.count(css(".alp-{alp.name} .bubble")) == 1),
     answers_noted: herders.map(herder => tab.count(css(".alp-{herder.alp.name} .tile"))),
     admirers: tab.texts(css(".admirers")),
+    labeled_best: labeled_best(tab),
+    figures: figures(tab),
     is_won: tab.count(css(".outcome")) == 1,
     can_send: tab.is_enabled("Call across the valley"),
     says_to_wait: tab.has_text(css(".panel .row"), "skip ahead"),

@@ -55,6 +55,24 @@ pub fn labeled_best(tab: BrowserTab) -> List<Text> {
   tab.texts(css(".past .caption")).filter_map(it => it.strip_suffix("Best so far")?.trim())
 }
 
+pub fn open_calendar(tab: BrowserTab) {
+  tab.press_in(css("main > header button[aria-haspopup]"), "enter")
+}
+
+// The open calendar's days that have a figure, as in "17 3/5".
+pub fn begun(tab: BrowserTab) -> List<Text> {
+  days = tab.texts(css(".evenings .begun"))
+  expect tab.count(css(".evenings .figure")) == days.size
+  days
+}
+
+pub fn figures(tab: BrowserTab) -> List<Text> {
+  open_calendar(tab)
+  days = begun(tab)
+  tab.press("escape")
+  days
+}
+
 // Opens a herder's card, presses one of its buttons, and closes it.
 pub fn press_on_card(tab: BrowserTab, herder: Str, button: Str) {
   tab.press_in("{herder}’s card", "enter")

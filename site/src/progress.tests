@@ -1,29 +1,12 @@
 // What the calendar shows of evenings that are begun and not won.
-import test_tabs { BoundingBox, BrowserTab, css, open_tab, wait }
+import test_tabs { BoundingBox, css, open_tab, wait }
 import ./playing {
-  Silence, blow, guess, labeled_best, lit_peaks, old_entry, open_old_diary, send, send_and_skip,
+  Silence, begun, blow, figures, guess, labeled_best, lit_peaks, old_entry, open_calendar,
+  open_old_diary, send, send_and_skip,
 }
 import ./speaker { Speaker }
 
 with test_tabs, Speaker = Silence {}
-
-fn open_calendar(tab: BrowserTab) {
-  tab.press_in(css("main > header button[aria-haspopup]"), "enter")
-}
-
-// The open calendar's days that have a figure, as in "17 3/5".
-fn begun(tab: BrowserTab) -> List<Text> {
-  days = tab.texts(css(".evenings .begun"))
-  expect tab.count(css(".evenings .figure")) == days.size
-  days
-}
-
-fn figures(tab: BrowserTab) -> List<Text> {
-  open_calendar(tab)
-  days = begun(tab)
-  tab.press("escape")
-  days
-}
 
 test "unsent notes and marks don't begin an evening, but a call that lights no peak does" {
   tab = open_tab("/?evening=17")
