@@ -80,6 +80,8 @@ pub fn Diary.triumph(self, number: EveningNumber) -> Triumph? {
 }
 
 pub fn Diary.best(self, number: EveningNumber) -> Best? {
+  claim best.is_true_to(result, @sitting(number).calls, Evening(number))
+
   played = try @sittings.get(number)
   best.among(played.calls, Evening(number))
 }
