@@ -163,6 +163,15 @@ has heard or been told.**
   when it was the true taste, and missing exactly when there was none.
 - Only tested: counting the stars, and the summer's total.
 
+**A figure is the count for one call that was sent on that evening, and a worse call never lowers it.**
+- Proved: among a list of calls, the best is the number of herders that one of them pleases, out of
+  the evening's herders. No call pleases more, and no earlier one as many. There's no best exactly when
+  there's no call, or one of them wins. Until a win, later calls leave it as it is unless one is better.
+- Proved: the diary works out an evening's best from that evening's own calls. No figure is saved.
+- Only tested: that the page leaves out a call that's still crossing, and what the calendar and the
+  list of calls show. game.tests compares the figure and the label with its model, and progress.tests
+  tries an open calendar, other tabs and an old diary.
+
 **Evenings that people have played stay as they are.**
 - Proved: a call or a hint is added to its own evening in the diary, and changes no other. A call is
   recorded with just the guesses that it was given. None of a diary's methods loses a call, or changes
@@ -187,9 +196,10 @@ real synthesizer. Hints and the outcome's words are only tested too.
 
 The claims about breath and timing count beats with the code's own `total_beats`, which is only
 tested. That the outcome and the header cover no herder, name or fire is only tested, in windows
-from 320 to 2,560 pixels wide, with one set of fonts. The card's fit is tested at 1,280 and 390.
-Nothing checks the picture's colors apart from the peaks' glow and a traced note's outline, in
-test/tracing.py. Nobody has yet judged the sound by ear, or tried a real screen reader.
+from 320 to 2,560 pixels wide, with one set of fonts. The fit of the card and the calendar is tested
+at 1,280 and 390, and so is the focus ring on a herder's name, in test/ring.py. Nothing checks the
+colors apart from the peaks' glow, a traced note's outline in test/tracing.py, and the three kinds of
+day in test/days.py. Nobody has yet judged the sound by ear, or tried a real screen reader.
 
 ## The code
 
@@ -197,7 +207,7 @@ It's all in site/src.
 
 | Part | Files |
 |-|-|
-| The rules, with no vars or views | horn, taste, taste_meaning, composer, evening, repertoire, exchange, score, score_meaning, draft, sitting, card, marks, diary, entries, salvage |
+| The rules, with no vars or views | horn, taste, taste_meaning, composer, evening, repertoire, exchange, score, score_meaning, draft, sitting, best, card, marks, diary, entries, salvage |
 | State and input | game, shaping, marking, keyboard |
 | Sound | speaker, synthesizer, voice |
 | The picture | valley, landscape, terrain, figures, harmony |
