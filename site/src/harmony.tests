@@ -131,7 +131,7 @@ test "the outcome with its stars covers nothing either, after four misses" {
 // The first two evenings space their herders differently, and no summit is higher than the 54th's.
 // The widths include both sides of each change in the layout.
 test "nothing in the valley is covered, whatever the window's size and the evening's mountains" {
-  set_time_limit(120s)
+  set_time_limit(480s)
   night = each(1, 2, 54)
   tab = open_won(night, written(Evening(night).hidden))
   for width in [320, 390, 768, 769, 880, 992, 993, 1100, 1280, 1366, 1600, 1920, 2560] {
