@@ -87,13 +87,14 @@ dropped without a notice, and what was ruled out stays so.
 
 ## The rules that it keeps
 
+The proofs cover how the game works things out. That the page then shows, plays and saves the right
+thing at the right time is only tested, except where a rule says more. REVIEWS.md lists the known bugs.
+
 **Every note is a whole-numbered harmonic of the horn.**
-- Proved: the synthesizer gives the horn's voice just the tones that it was handed, each once, and
-  the voice asks for the tone's harmonic times 44 Hz. A harmonic's type allows only 4 to 12, and
-  package.stet keeps the browser's audio from every module but synthesizer and voice.
-- The proof runs from `synthesizer.start` to `voice.buzz`, the one line that hands that pitch to the
-  browser. It doesn't cover what's done with the oscillator, or stop those two modules from making
-  another at any pitch, and it relies on Stet's model of pages.
+- Proved: when the synthesizer starts a list of notes, it sounds each once and no other, and asks the
+  browser for 44 Hz times the note's harmonic, which is from 4 to 12. Only synthesizer.stet and
+  voice.stet may use the browser's audio.
+- Not proved: that those two files don't bend the pitch afterward, or make some other sound.
 - Only tested: the sound that comes out. test/sound.py records the built page, each horn by itself
   as well as all together. It measures all nine harmonics on the player's horn and an answer from
   each herder, to the nearest half hertz, and also the closing chord and the level.
@@ -103,36 +104,35 @@ dropped without a notice, and what was ruled out stays so.
 - Proved: a peak is among the lit ones exactly when the latest call has reached its herder and meets
   their taste. The code for each taste agrees with a separate statement of what it means, in
   taste_meaning.stet.
-- The proof stops at the list of peaks that are lit at a given time, and says nothing of the English.
 - Only tested: that a taste's words agree with its rule. taste_words.tests judges calls by the words
   alone, and takes its numbers from them.
-- Only tested: that the page keeps the right time, and shows the lit peaks, their fires and the
-  verdicts. game.tests plays generated evenings on the page, against a plain model. test/glow.py
-  looks at the color of each mountain, lit and dark.
+- Only tested: the page's clock, and the peaks, fires and verdicts that it shows. game.tests plays
+  generated evenings on the page, against a plain model. test/glow.py looks at the color of each
+  mountain, lit and dark.
 
 **An evening's conditions come from one hidden playable phrase, so they can be met together.**
 - Proved: the first evening has three herders, the second four and the rest five, each listening for
   a different feature. An evening's hidden phrase lights every peak.
-- Proved: a draft takes any note and any length that fit in the breath, and never outgrows it.
+- Proved: the ladder takes any note and any length that fit in the breath, and never outgrows it.
   Retuning, stretching or removing a note leaves the others alone.
-- The proofs stop short of saying that the search for an evening ends. That's tested for all hundred.
 - Checked whenever a phrase is composed or a saved one is read: that it's playable, with three notes
   or more in one breath.
-- Only tested: that the keys and the pointer edit the draft as they should.
+- Only tested: that the search for each of the hundred evenings ends, and that the keys and the
+  pointer edit the ladder as they should. A double click elsewhere can edit it too (REVIEWS.md, bug 2).
 
 **Answers show what a herder likes, and are delayed by the distance.**
 - Proved: every answer meets its herder's taste, and is due when sound would have gone there and
   back. A herder has four different clues, and none would win if it were copied. Calls that miss get
   them in turn, and a winning call is played back.
-- Proved: the score of what's to be heard has the player's call and each herder's own answer, note
-  for note and on time. It has nothing else but a winning call's chord, in which each horn holds its
-  own note until four seconds after the last answer.
-- The proofs stop at that score, and take it that the search for clues ends.
-- Only tested: that on all hundred evenings the four clues are found and leave just one taste that
-  explains them, that the page plays the score, and that it draws the answers when they're due.
+- Proved: the notes that are lined up to be played are the player's call and each herder's own answer,
+  note for note and on time. There's nothing else but a winning call's chord, in which each horn holds
+  its own note until four seconds after the last answer.
+- Only tested: that on all hundred evenings the four clues are found, and leave just one taste that
+  explains them.
 
 **No verdict, answer or sign of a win shows before its sound could have crossed,** unless the player
-skips ahead, reloads, changes evening or calls from another tab.
+skips ahead, reloads, changes evening or uses another tab. A near herder may play a winning call back
+before the farthest has heard it.
 - Proved: the wait after a call lasts exactly until the farthest herder's answer is due, and by then
   every herder has heard the call and answered it.
 - Only tested: that the page sends nothing during that wait, and shows nothing early. game.tests
@@ -143,12 +143,11 @@ has heard or been told.**
 - Proved: no card rules out its herder's taste. A taste is ruled out exactly when it has gone with a
   call as this herder's guess and something on the card contradicts it, and the reason is the first
   such thing in the card's list.
-- Proved: a card lists each call that its herder has answered and each answer that those have earned,
-  and nothing else, once it's told whether the latest answer is awaited. An answer is awaited exactly
-  until it's due.
-- Only tested: that the page tells it so, that the list is in the order that things came, and what
-  the cards, the rows and the calendar show, and when. deducing.tests plays generated marks, hints
-  and calls on the page, and compares the rows, the cards and the outcome's stars with a plain model.
+- Proved: a card lists the evening's calls and the clues that they've earned, and nothing else. It
+  leaves out the latest call and its clue if the page says that this herder's answer is on its way.
+- Only tested: that the page says so at the right time, that the list is in the order that things
+  came, and that no row or star gives anything away. deducing.tests plays generated marks, hints and
+  calls on the page, and compares the rows, the cards and the outcome's stars with a plain model.
 
 **Marks and guesses never change a verdict, an answer or when it arrives.**
 - Proved: the latest call's verdicts, answers and times depend on the evening and its calls alone.
@@ -159,37 +158,41 @@ has heard or been told.**
 
 **Each star is earned by itself.**
 - Proved: one is earned exactly when the first win came in seven calls or fewer, one when no hint was
-  taken, and one when every herder's true taste went with that call. A guess is called right exactly
-  when it was the true taste, and missing exactly when there was none.
+  taken on that evening, and one when every herder's true taste went with the first winning call. A
+  guess is called right exactly when it was the true taste, and missing exactly when there was none.
 - Only tested: counting the stars, and the summer's total.
+- Not proved: that a star is kept once it's earned. A hint would cost its star even after the win, so
+  the page stops offering them when the win shows.
 
 **A figure is the count for one call that was sent on that evening, and a worse call never lowers it.**
-- Proved: among a list of calls, the best is the number of herders that one of them pleases, out of
-  the evening's herders. No call pleases more, and no earlier one as many. There's no best exactly when
-  there's no call, or one of them wins. Until a win, later calls leave it as it is unless one is better.
-- Proved: the diary works out an evening's best from that evening's own calls. No figure is saved.
-- Only tested: that the page leaves out a call that's still crossing, and what the calendar and the
-  list of calls show. game.tests compares the figure and the label with its model, and progress.tests
-  tries an open calendar, other tabs and an old diary.
+- Proved: a best is the number of peaks that one call lights, out of the evening's herders. No call
+  lights more, and no earlier one as many. There's no best exactly when there's no call, or one wins.
+  Until a win, only a better call changes it.
+- Proved: the diary works out an evening's best from that evening's own calls.
+- Only tested: which calls count on the evening that's open, where one that's still crossing is left
+  out. game.tests compares the figure and the label with its model, and progress.tests tries an open
+  calendar, other tabs and an old diary.
 
 **Evenings that people have played stay as they are.**
 - Proved: a call or a hint is added to its own evening in the diary, and changes no other. A call is
-  recorded with just the guesses that it was given. None of a diary's methods loses a call, or changes
+  recorded with just the guesses that it was given. Adding to a diary never loses a call, or changes
   which guesses went with one. An evening is won exactly when one of its calls pleased everyone, and
   the win is counted at the first that did.
-- The proofs stop at the diary in memory, and don't keep game.stet from saving another in its place.
-  Saving it, keeping each evening's ladder and play in several tabs are only tested.
+- Only tested: that the diary is saved and comes back, that each evening keeps its ladder, and play in
+  several tabs. After a failed save, a tab can stop saving until it's reloaded (REVIEWS.md, bug 1).
 - Only tested: that all hundred evenings have the hidden phrase, the tastes and the answers that
   site/src/golden/summer.txt records, and that a saved summer is still won on the page.
 
 **Damage to one evening's saved play never costs another, and every diary saved so far reads as
-before.**
-- Proved: once the text has been split into entries, each one that can be read is kept as it is,
-  unless another gives a different account of the same evening. Nothing else is kept. If an entry is
-  dropped, there's a notice to show.
-- Only tested: splitting the text, reading each entry, the notice's words, setting the text aside,
-  and damage that comes while a page is open. diary.tests opens generated damage on the page.
-  salvage.tests tries slips and cuts at every character of a diary, and reads generated diaries back.
+before.** The exception is damage that gives two entries one number, as Limits says.
+- Proved: of the entries that are found in a damaged diary, each that can be read is kept as it is,
+  unless another gives a different account of the same evening. Nothing else is kept. If one of them
+  is dropped, there's a notice to show.
+- Only tested: finding the entries and telling whether each is whole. Damage that's missed there loses
+  play with no notice (REVIEWS.md, bug 3). salvage.tests tries a slip or an early end at every
+  character of a diary, and diary.tests opens generated damage on the page.
+- Only tested: that undamaged and older diaries read as they were saved, the notice's words, setting
+  the text aside, and damage that comes while a page is open.
 
 Muting, opening muted, skipping ahead and letting go of a note are only tested, by listening to the
 real synthesizer. Hints and the outcome's words are only tested too.
