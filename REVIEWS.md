@@ -83,3 +83,88 @@ kept without its guesses, and fell from three stars to two. The next save did se
   tab's win, Enter held on a hint, the note keys with nothing focused, and a full calendar on a phone.
 
 The sound wasn't judged by ear, and no screen reader or other browser was tried.
+
+## 2027-01-08, second review, of commit cec5601
+
+Three more bugs, each seen in the release build in Chromium, with its emulated touch screen for the
+phones. The code hasn't changed since the review above, so its three bugs are still open, and these
+are numbered on from them, worst first. A dash after a note is one more beat.
+
+### 4. On a phone, a tap on "met" or "unmet" takes a hint, and costs a star for good
+
+**Input.** At 390 by 800, by touch, open evening 17, send 4 10 8 and skip ahead. Guess "a bowl" for
+Vreni, and close her card. Tap the middle of the "unmet" in her row. Then win with 12 6 5 4.
+
+**Right answer.** No hint is taken, and the win earns two stars. The player never touched "Hint". The
+label has an outline like a button's, so it invites a tap, and a mouse click on the same spot does
+nothing.
+
+**What it did.** The row said "Listens to how a call begins", and the hint was saved. The outcome was
+"In 2 calls and with 1 hint", with one star. Nothing takes a hint back. With that guess in all five
+rows, at widths of 360, 390 and 430, a tap in the middle took a hint in 9 rows of 15. One that was
+3 pixels higher, still inside the label, took it in all 15, and one 3 pixels lower in none. With
+"just 3 notes" as the guess, it happened at tablet widths of 768 and 1,180 too.
+
+### 5. The ladder moves under a finger, so the player gets a note that they didn't press
+
+**Input.** By touch, with the page scrolled to the top:
+- (a) At 360 by 740, with an empty ladder, press the middle of rung 8 in the first beat. Let the finger
+  move one pixel sideways, and lift it.
+- (b) At that size, with an empty ladder, tap the pad marked 8 three times without moving the finger.
+- (c) At 390 by 800, send 12 6 5 4 on evening 17. At 7 s, rest a finger on the 6. Once the win shows,
+  let it move a pixel, and lift it.
+
+**Right answer.** (a) 8, (b) 8 8 8, and (c) 12 6 5 4. README.md says that pressing a rung blows it, and
+that the next call can be shaped during the wait. At 390 wide, (a) and (b) do give those.
+
+**What it did.** (a) 7, (b) 8 7 7, and (c) 12 12 5 4. In (a) and (b) the ladder jumps up by 19 pixels,
+over half a rung, as the first note goes on. That happened at each width tried from 320 to 364, with
+this machine's fonts, so a player there meets it whenever they start from an empty ladder. In (c) the
+ladder jumps down by 191 pixels as the outcome appears.
+
+### 6. After leaving in the middle of a call and coming Back, the sound is behind the picture
+
+**Input.** On evening 17, send 4 10 8. About 2 s later, go to another page in the same tab. Wait 22 s,
+and press Back.
+
+**Right answer.** The sound and the picture agree. Either the call is over and the valley is silent, as
+after a reload, or both go on from where they were, with Skip ahead on offer.
+
+**What it did.** All five answers were already drawn, no herder was shown answering, and there was no
+Skip ahead. Yet the horns went on to sound for 15 s more. After 12 6 5 4 and only 8 s away, the win
+showed while the call's own notes were still sounding. Each herder was then shown answering about 8 s
+before they were heard, and the sound outlasted Skip ahead by as long. Nothing saved was harmed.
+
+### For the owner to decide
+
+- **Enter after a click on "Hint" reveals the whole taste.** The button keeps the focus as it becomes
+  "Reveal". A player who shapes a call, clicks the hint and presses Enter to send gets the second hint,
+  which also freezes their marks. Likewise, Enter after a click on "Remove note" removes another.
+- **A pad scrolls the page if the ladder's foot is out of sight.** At 375 by 553 by touch, or 900 by 600
+  by mouse, three presses on the spot where pad 11 was gave 11 8 8.
+- **The ladder and the clues can hardly be read in a high-contrast theme.** With forced colors, the
+  ladder has no rungs, and any note but the chosen one is a bare number with no length. With a light
+  theme the numbers on the answers vanish too. README.md says that most colors aren't checked.
+- **Escape on the ladder doesn't skip ahead while a tooltip shows,** as when the mouse rests on an
+  answer. It takes a second press.
+- **Dragging a held note to the right can shorten it.** Press an empty beat, hold until the note has
+  three beats, and drag one beat to the right. It has two.
+- **The pads' letters are those of a QWERTY keyboard.** With a French one's key events, A does nothing,
+  and Q blows the pad marked A. The code means the keys to be places, but the player isn't told.
+
+### What else was tried, and held
+
+- All hundred evenings, with four calls each. On the 97 where all four miss, the sketches had the notes
+  and lengths in golden/summer.txt. No evening took over 0.1 s to open, and the evenings that share
+  their tastes are just those that README.md lists.
+- Every change to the page during a winning call. No fire or outcome showed early, even for a frame.
+- Sixty calls of twelve notes, each skipped after a second. The audio kept time, and its nodes were
+  freed. Answers played over a win and its chord didn't clip.
+- Dragging out of the ladder, two fingers, two mouse buttons, a long press, and a held key that's let go
+  after a click elsewhere or inside a card. No note stuck.
+- A whole evening with storage refused, Back and Forward between evenings, and Back to a cached page
+  after the marks had changed.
+- The page and its three dialogs at nine sizes from 320 wide, including phones on their side and larger
+  type. None scrolled sideways.
+
+No real phone, screen reader or other browser was tried, and the sound wasn't judged by ear.
