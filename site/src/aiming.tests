@@ -1,7 +1,7 @@
 // A press takes no hint, and adds or changes no note, that the player didn't aim at.
-import test_tabs { BrowserTab, css, open_blank_tab }
+import test_tabs { BoundingBox, BrowserTab, css, open_blank_tab, wait }
 import ./evening { Alp }
-import ./playing { Silence, guess, send_and_skip }
+import ./playing { Silence, blow, guess, on_ladder, send_and_skip }
 import ./speaker { Speaker }
 
 with test_tabs, Speaker = Silence {}
@@ -44,4 +44,68 @@ test "a tap on Hint takes it" {
   send_and_skip(tab, "4 10 8")
   tab.tap("Hint about Vreni")
   expect tab.texts(css(".alp-vreni .about")) == ["Listens to how a call begins"]
+}
+
+// The middle of a box, and of its edges, and its corners, from its own top left corner.
+fn spots_in(box: BoundingBox) -> List<(F64, F64)> {
+  [2.0, box.width / 2.0, box.width - 2.0].flat_map(
+    x => [2.0, box.height / 2.0, box.height - 2.0].map(y => (x, y))
+  )
+}
+
+// The pause keeps this from being half of a double tap.
+fn tap_at(tab: BrowserTab, x: F64, y: F64) {
+  page = tab.bounding_box(css("main"))
+  tab.finger_down(css("main"), x - page.x, y - page.y)
+  tab.finger_up()
+  wait(1s)
+}
+
+fn tap_all_over(tab: BrowserTab, target: Str) {
+  for box in tab.bounding_boxes(target) {
+    for (x, y) in spots_in(box) { tap_at(tab, box.x + x, box.y + y) }
+  }
+}
+
+// The window is tall enough for the whole page. Ueli's row has others above it and below it.
+test "a tap on anything that isn't a control takes no hint, plays nothing and changes no note" {
+  set_time_limit(240s)
+  tab = open_by_touch(17, each(320, 768, 1180), 1600)
+  blow(tab, "4 10")
+  tap_all_over(tab, css(".breath, .panel:has(#ladder) h2, .panel .row :disabled"))
+  expect on_ladder(tab) == "4, 10"
+
+  for _ in 0..4 { send_and_skip(tab, "4 10 8") }
+  guess(tab, "Vreni", :few_notes)
+  guess(tab, "Ueli", :bowl)
+  sounds = Speaker.play.calls.size
+  tap_all_over(tab, css(".check"))
+  expect Speaker.play.calls.size == sounds
+  tap_all_over(tab, css(".progress, .alp-ueli .guess, .alp-ladina .about"))
+  expect tab.texts(css(".hint")) == List.filled(5, "Hint") and on_ladder(tab) == "4, 10, 8"
+}
+
+test "a tap well off the middle of Hint still takes it, with a label beside it" {
+  set_time_limit(240s)
+  tab = open_by_touch(17, each(360, 1180), 1600)
+  send_and_skip(tab, "4 10 8")
+  offsets = [(-14.0, 0.0), (14.0, 0.0), (0.0, -10.0), (0.0, 8.0), (12.0, 8.0)]
+  for index, alp in Alp.all {
+    guess(tab, alp.herder, :few_notes)
+    tap_off_middle(tab, "Hint about {alp.herder}", offsets[index].0, offsets[index].1)
+  }
+
+  expect tab.texts(css(".hint")) == List.filled(5, "Reveal")
+}
+
+test "a tap anywhere in a rung's first beat moves the first note there" {
+  set_time_limit(240s)
+  tab = open_by_touch(17, 320, 800)
+  blow(tab, "4 10")
+  roll = tab.bounding_box(css(".roll"))
+  cell = BoundingBox { ..roll, width: roll.width / 12.0, height: roll.height / 9.0 }
+  for rung, (x, y) in spots_in(cell) {
+    tap_at(tab, cell.x + x, cell.y + cell.height * F64(rung) + y)
+    expect on_ladder(tab) == "{12 - rung}, 10"
+  }
 }
