@@ -53,17 +53,21 @@ fn spots_in(box: BoundingBox) -> List<(F64, F64)> {
   )
 }
 
-// The pause keeps this from being half of a double tap.
+// The page mustn't be scrolled. The pause keeps this from being half of a double tap.
 fn tap_at(tab: BrowserTab, x: F64, y: F64) {
-  page = tab.bounding_box(css("main"))
-  tab.finger_down(css("main"), x - page.x, y - page.y)
+  tab.finger_down(css("main"), x, y)
   tab.finger_up()
   wait(1s)
 }
 
 fn tap_all_over(tab: BrowserTab, target: Str) {
   for box in tab.bounding_boxes(target) {
-    for (x, y) in spots_in(box) { tap_at(tab, box.x + x, box.y + y) }
+    for (x, y) in spots_in(box) {
+      tap_at(tab, box.x + x, box.y + y)
+
+      // A herder's name is meant to reach over the words beside it.
+      if tab.count(css(".herder-card")) == 1 { tab.press("escape") }
+    }
   }
 }
 

@@ -1,5 +1,6 @@
 // The ladder of harmonics that a call is shaped on. It has a rung for each note of the horn, and a
 // column for each beat of a breath.
+import ./aim
 import ./exchange
 import ./game
 import ./horn { Harmonic, Note }
@@ -7,6 +8,9 @@ import ./keyboard
 import ./shaping
 
 const rungs = horn.highest - horn.lowest + 1
+
+// A press this many pixels from a pad or a rung still counts, which covers the gaps between them.
+const slack = 4.0
 
 // A drag sideways is measured from the beat where it began, and the length that the note had then.
 data Drag { from_beat: F64, beats: Int, has_stretched: Bool = false }
@@ -21,9 +25,13 @@ fn harmonic_at(event: PointerEvent) -> Harmonic {
   horn.highest - (event.y / event.height * F64(rungs)).floor().to_int_clamped(0, rungs - 1)
 }
 
+fn is_meant(event: PointerEvent) -> Bool {
+  event.button == 0 and not aim.is_near_miss(event, slack)
+}
+
 // A press above or below a note moves it there, and one beyond the last note adds another.
 fn press(event: PointerEvent) {
-  if event.button != 0 { return }
+  if not is_meant(event) { return }
   beat = beat_at(event).floor().to_int_clamped(0, horn.breath_beats - 1)
   match shaping.call.index_at(beat) {
     some(index) => shaping.grab(index, harmonic_at(event), :pointer(event.id))
@@ -43,6 +51,7 @@ fn slide(event: PointerEvent) {
   if @drag.has_stretched { shaping.resize(@drag.beats + stretch) }
 }
 
+// The empty handler keeps a browser from handing a tap on the first beat to the pad beside it.
 pub view Ladder() {
   <div
     id="ladder"
@@ -62,6 +71,7 @@ pub view Ladder() {
       aria-label="Your notes"
       on.pointerdown={press(event)}
       on.pointermove={slide(event)}
+      on.mousedown={}
     >
       for index, note in shaping.call.notes key index {
         start = horn.total_beats(shaping.call.notes[..index])
@@ -86,7 +96,7 @@ view Pad(harmonic: Harmonic) {
     class="plain pad"
     class.held={shaping.grip is not none and shaping.call.chosen()?.harmonic == harmonic}
     aria-label="Blow harmonic {harmonic}"
-    on.pointerdown={if event.button == 0 { shaping.blow(harmonic, :pointer(event.id)) }}
+    on.pointerdown={if is_meant(event) { shaping.blow(harmonic, :pointer(event.id)) }}
     on.pointermove={}
     on.click={
       if event.click_count == 0 {

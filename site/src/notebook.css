@@ -40,6 +40,15 @@ h3 { margin: 0; color: var(--voice); font-size: 1.05rem; line-height: 1.2 }
 .answers { display: grid; grid-template-columns: repeat(4, minmax(0, 1fr)); gap: 0.25rem; color: var(--voice) }
 .unheard { aspect-ratio: 126 / 60; border: 1px dashed var(--border); border-radius: 0.4rem }
 
+/* Only a tap on the button itself takes a hint, so it fills all the room that's around it. */
+@media (pointer: coarse) {
+  .hint { margin: -0.4rem -0.5rem -0.2rem -0.9rem; padding: 0.4rem 0.5rem 0.2rem 0.9rem }
+}
+
+@media (pointer: coarse) and (max-width: 40rem) {
+  .hint { margin-top: -0.7rem; padding-top: 0.7rem }
+}
+
 @media (max-width: 40rem) {
   .entry { grid-template-columns: minmax(0, 1fr); padding: 0.5rem }
 }

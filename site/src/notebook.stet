@@ -1,5 +1,6 @@
 // Each herder's verdict on the latest call, and the answers that they've given so far.
 import icons { Icon }
+import ./aim
 import ./card { Card }
 import ./evening { Alp, Herder }
 import ./game
@@ -91,10 +92,16 @@ view Thinking(card: Card) {
   </div>
 }
 
+// The empty handler keeps a browser from handing a tap here to a button nearby.
 view Check(liking: Taste) {
   is_met = liking.is_met_by(shaping.call.phrase() else return)
 
-  <p class="check" class.met={is_met} data-tip="Whether the call on the ladder has it">
+  <p
+    class="check"
+    class.met={is_met}
+    data-tip="Whether the call on the ladder has it"
+    on.mousedown={}
+  >
     if is_met { "met" } else { "unmet" }
     <span class="sr-only">" on the ladder"</span>
   </p>
@@ -120,12 +127,19 @@ pub fn describe(herder: Herder) -> Text {
   }
 }
 
-// The second half of a double click is ignored, or it would give the whole taste away.
+// The second half of a double click is ignored, or it would give the whole taste away. So is a tap
+// that came down beside the button. A click with no count comes from a keyboard or a screen reader.
 view HintButton(alp: Alp, is_first: Bool) {
+  var was_missed = false
+
   <button
     class="link hint"
     aria-label={if is_first { "Hint about {alp.herder}" } else { "Reveal {alp.herder}’s taste" }}
-    on.click={if event.click_count < 2 { game.take_hint(alp) }}
+    on.pointerdown={@was_missed = aim.is_near_miss(event)}
+    on.click={
+      is_meant = event.click_count == 0 or (event.click_count == 1 and not @was_missed)
+      if is_meant { game.take_hint(alp) }
+    }
   >
     if is_first { "Hint" } else { "Reveal" }
   </button>
