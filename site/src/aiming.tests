@@ -1,7 +1,7 @@
 // A press takes no hint, and adds or changes no note, that the player didn't aim at.
 import test_tabs { BoundingBox, BrowserTab, css, open_blank_tab, wait }
 import ./evening { Alp }
-import ./playing { Silence, blow, guess, on_ladder, send_and_skip }
+import ./playing { Silence, blow, guess, on_ladder, send, send_and_skip }
 import ./speaker { Speaker }
 
 with test_tabs, Speaker = Silence {}
@@ -112,4 +112,48 @@ test "a tap anywhere in a rung's first beat moves the first note there" {
     tap_at(tab, cell.x + x, cell.y + cell.height * F64(rung) + y)
     expect on_ladder(tab) == "{12 - rung}, 10"
   }
+}
+
+// The middle of a rung's beat, counted from 1, in a page that isn't scrolled.
+fn spot_of(tab: BrowserTab, beat: Int, harmonic: Int) -> (F64, F64) {
+  roll = tab.bounding_box(css(".roll"))
+  (
+    roll.x + roll.width * (F64(beat) - 0.5) / 12.0,
+    roll.y + roll.height * (12.5 - F64(harmonic)) / 9.0,
+  )
+}
+
+test "a first note stays on its rung, and the pad stays under the finger" {
+  set_time_limit(120s)
+  (width, height) = each((320, 640), (360, 740))
+  tab = open_by_touch(17, width, height)
+  (x, y) = spot_of(tab, 1, 8)
+  tab.finger_down(css("main"), x, y)
+  tab.finger_move(css("main"), x + 1.0, y)
+  tab.finger_up()
+  expect on_ladder(tab) == "8"
+  for pause in [0s, 1s] {
+    tab.press_in(css("#ladder"), "shift+backspace")
+    for _ in 0..3 {
+      tab.finger_down(css("main"), 30.0, y)
+      tab.finger_up()
+      wait(pause)
+    }
+
+    expect on_ladder(tab) == "8, 8, 8"
+  }
+}
+
+test "a note that's being touched when the win shows stays as it is" {
+  set_time_limit(120s)
+  tab = open_by_touch(17, 390, 800)
+  send(tab, "12 6 5 4")
+  wait(7s)
+  (x, y) = spot_of(tab, 2, 6)
+  tab.finger_down(css("main"), x, y)
+  expect tab.count(css(".outcome")) == 0
+  wait(2s)
+  tab.finger_move(css("main"), x + 1.0, y)
+  tab.finger_up()
+  expect on_ladder(tab) == "12, 6, 5, 4" and tab.count(css(".outcome .earned")) == 2
 }
