@@ -157,3 +157,55 @@ test "a note that's being touched when the win shows stays as it is" {
   tab.finger_up()
   expect on_ladder(tab) == "12, 6, 5, 4" and tab.count(css(".outcome .earned")) == 2
 }
+
+// The widths include both sides of each change in the layout.
+test "the ladder and its buttons never move during an evening, nor a hint during a call" {
+  set_time_limit(240s)
+  tab = open_by_touch(17, each(320, 360, 390, 576, 577, 768, 992, 993, 1280), 1600)
+  controls = css("#ladder, .panel .row button")
+  places = tab.bounding_boxes(controls)
+  for _ in 0..12 {
+    tab.press("a")
+    expect tab.bounding_boxes(controls) == places
+  }
+
+  tab.press("enter")
+  hints = tab.bounding_boxes(css(".hint"))
+  for _ in 0..3 {
+    wait(7s)
+    expect tab.bounding_boxes(controls) == places and tab.bounding_boxes(css(".hint")) == hints
+  }
+
+  tab.press_in("Vreni’s answer 1", "enter")
+  tab.press_in("Hint about Vreni", "enter")
+  expect tab.bounding_boxes(controls) == places
+  tab.press_in(css("#ladder"), "shift+backspace")
+  for key in ["l", "d", "s", "a", "enter", "escape"] { tab.press(key) }
+  expect tab.is_visible("You lit the whole range") and tab.bounding_boxes(controls) == places
+}
+
+test "three taps on one spot of a pad blow that note, though the ladder's foot is out of sight" {
+  set_time_limit(120s)
+  tab = open_by_touch(17, 375, 553)
+  (_, y) = spot_of(tab, 1, 11)
+  for _ in 0..3 {
+    page = tab.bounding_box(css("main"))
+    tab.finger_down(css("main"), 30.0, y - page.y)
+    tab.finger_up()
+  }
+
+  expect on_ladder(tab) == "11, 11, 11" and tab.is_focused(css("#ladder"))
+}
+
+test "a drag follows the finger alone, whatever moves the ladder meanwhile" {
+  set_time_limit(120s)
+  tab = open_by_touch(17, 768, 1000)
+  blow(tab, "4 6 8")
+  (x, y) = spot_of(tab, 2, 6)
+  tab.finger_down(css("main"), x, y)
+  tab.resize(each(500, 1280), 1000)
+  tab.finger_move(css("main"), x + 1.0, y)
+  expect on_ladder(tab) == "4, 6, 8"
+  tab.finger_move(css("main"), x, y - 64.0)
+  expect on_ladder(tab) == "4, 8, 8"
+}
