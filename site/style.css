@@ -32,6 +32,11 @@ h2, h3 { font-family: var(--font-heading) }
 .panel > header h2 { margin: 0; font-size: 1.2rem }
 .panel > header p { margin: 0; color: var(--muted-foreground); font-size: 0.85rem }
 
+/* These words change during play. They take no height, so that wrapping them moves nothing below. */
+.panel > .steady { flex-wrap: nowrap }
+.panel > .steady h2 { flex: none }
+.panel > .steady p { align-self: center; margin-block: -1rem; line-height: 1.1; text-align: right }
+
 /* A button that holds a sketch of a phrase. */
 .tile { display: grid; place-items: center; aspect-ratio: 126 / 60; min-height: 0; padding: 0; border-radius: 0.4rem; background: #0c1023; color: inherit }
 .tile:hover { background: var(--accent) }

@@ -31,8 +31,8 @@ view Page() {
     </header>
     <Valley/>
     <div class="desk">
-      if game.triumph is some(triumph) { <Outcome triumph={triumph}/> }
       <CallPanel/>
+      if game.triumph is some(triumph) { <Outcome triumph={triumph}/> }
       <Notebook/>
       <PastCalls/>
     </div>

@@ -5,7 +5,7 @@
   .wide-only { display: none }
 }
 
-/* On a phone they go under the button, so that it doesn't move when they appear. */
+/* On a phone they go under the button, in a line that's kept for them, so that nothing moves. */
 @media (max-width: 36rem) {
-  #wait { order: 1; flex-basis: 100% }
+  #wait { order: 1; flex-basis: 100%; min-height: 1lh }
 }

@@ -10,7 +10,7 @@ pub view CallPanel() {
   is_empty = shaping.call.notes.is_empty()
 
   <section class="panel">
-    <header>
+    <header class="steady">
       <h2>"Your call"</h2>
       <p class="breath" role="status">{advice(shaping.call)}</p>
     </header>
@@ -43,7 +43,7 @@ view SendButton() {
     disabled={game.is_waiting or shaping.call.phrase() is none}
     on.click={
       send()
-      Window.focus("ladder")
+      ladder.take_focus()
     }
   >
     <Icon name={icons.mountain}/>"Call across the valley"

@@ -50,8 +50,23 @@ small { color: var(--muted-foreground); font-size: 0.7rem; line-height: 1.2 }
   small { font-size: 0.65rem }
 }
 
+/* With no room on the lake, it goes below the ladder, which mustn't move under a finger. That may
+   be out of sight, so its heading stays on the lake, between the player and Skip ahead. */
 @media (max-width: 62rem) {
   .outcome { position: static; translate: none; width: auto; padding-block: 0.7rem }
+
+  h2 {
+    position: absolute;
+    right: max(8.2rem, 33%);
+    bottom: calc(100% + 0.2rem);
+    max-width: 33%;
+    padding: 0.15rem 0.4rem;
+    border-radius: 0.5rem;
+    background: #10152be8;
+    font-size: clamp(0.9rem, 3.6vw, 1.35rem);
+    text-align: center;
+    text-wrap: balance;
+  }
 }
 
 @media (prefers-reduced-motion: reduce) {

@@ -79,7 +79,7 @@ test "every sign of a win comes when the call reaches the farthest herder, and n
 // Names each thing in the valley that the outcome or the header covers.
 fn collisions(tab: BrowserTab, has_skipped: Bool = false) -> List<Text> {
   var found = List<Text>()
-  for cover in [".outcome", "h1, .aim, main > header button"] {
+  for cover in [".outcome, .outcome h2", "h1, .aim, main > header button"] {
     boxes = tab.bounding_boxes(css(cover))
     for part in [".pasture > svg", ".pasture > span", ".beacon", ".skip"] {
       if has_skipped and part == ".skip" { continue }

@@ -1,5 +1,6 @@
 // The ladder of harmonics that a call is shaped on. It has a rung for each note of the horn, and a
 // column for each beat of a breath.
+import browser
 import ./aim
 import ./exchange
 import ./game
@@ -12,17 +13,29 @@ const rungs = horn.highest - horn.lowest + 1
 // A press this many pixels from a pad or a rung still counts, which covers the gaps between them.
 const slack = 4.0
 
-// A drag sideways is measured from the beat where it began, and the length that the note had then.
-data Drag { from_beat: F64, beats: Int, has_stretched: Bool = false }
+// Where the rungs are in the window.
+data Roll { left: F64, top: F64, width: F64, height: F64 }
 
-var drag = Drag { from_beat: 0.0, beats: 1 }
+// A drag is measured against the rungs where they were when it began, so that only the pointer's own
+// movement counts. Sideways, it goes from the beat where it began, and the note's length then.
+data Drag { roll: Roll, from_beat: F64, beats: Int, has_stretched: Bool = false }
+
+var drag: Drag? = none
 
 fn row_of(note: Note) -> Int { horn.highest - note.harmonic + 1 }
 
-fn beat_at(event: PointerEvent) -> F64 { event.x / event.width * F64(horn.breath_beats) }
+fn Roll.under(event: PointerEvent) -> Roll {
+  (left, top) = (event.client_x - event.x, event.client_y - event.y)
+  Roll { left, top, width: event.width, height: event.height }
+}
 
-fn harmonic_at(event: PointerEvent) -> Harmonic {
-  horn.highest - (event.y / event.height * F64(rungs)).floor().to_int_clamped(0, rungs - 1)
+fn Roll.beat_at(self, event: PointerEvent) -> F64 {
+  (event.client_x - @left) / @width * F64(horn.breath_beats)
+}
+
+fn Roll.harmonic_at(self, event: PointerEvent) -> Harmonic {
+  rungs_down = (event.client_y - @top) / @height * F64(rungs)
+  horn.highest - rungs_down.floor().to_int_clamped(0, rungs - 1)
 }
 
 fn is_meant(event: PointerEvent) -> Bool {
@@ -32,24 +45,30 @@ fn is_meant(event: PointerEvent) -> Bool {
 // A press above or below a note moves it there, and one beyond the last note adds another.
 fn press(event: PointerEvent) {
   if not is_meant(event) { return }
-  beat = beat_at(event).floor().to_int_clamped(0, horn.breath_beats - 1)
+  roll = Roll.under(event)
+  beat = roll.beat_at(event).floor().to_int_clamped(0, horn.breath_beats - 1)
   match shaping.call.index_at(beat) {
-    some(index) => shaping.grab(index, harmonic_at(event), :pointer(event.id))
-    none => shaping.blow(harmonic_at(event), :pointer(event.id))
+    some(index) => shaping.grab(index, roll.harmonic_at(event), :pointer(event.id))
+    none => shaping.blow(roll.harmonic_at(event), :pointer(event.id))
   }
 
   note = shaping.call.chosen() else return
-  @drag = Drag { from_beat: beat_at(event), beats: note.beats }
+  @drag = Drag { roll, from_beat: roll.beat_at(event), beats: note.beats }
 }
 
 fn slide(event: PointerEvent) {
   if shaping.grip != :pointer(event.id) { return }
-  shaping.retune(harmonic_at(event))
-  stretch =
-    (beat_at(event) - @drag.from_beat).round().to_int_clamped(-horn.longest_note, horn.longest_note)
-  if stretch != 0 { @drag.has_stretched = true }
-  if @drag.has_stretched { shaping.resize(@drag.beats + stretch) }
+  held = @drag else return
+  shaping.retune(held.roll.harmonic_at(event))
+  beats_across = held.roll.beat_at(event) - held.from_beat
+  stretch = beats_across.round().to_int_clamped(-horn.longest_note, horn.longest_note)
+  if stretch == 0 and not held.has_stretched { return }
+  shaping.resize(held.beats + stretch)
+  @drag = Drag { ..held, has_stretched: true }
 }
+
+// Window.focus would scroll the whole ladder into view, and put another rung under the pointer.
+pub fn take_focus() { document.element("div#ladder").focus(prevent_scroll: true) }
 
 // The empty handler keeps a browser from handing a tap on the first beat to the pad beside it.
 pub view Ladder() {
@@ -102,7 +121,7 @@ view Pad(harmonic: Harmonic) {
       if event.click_count == 0 {
         shaping.blow(harmonic, held_by: none)
       } else {
-        Window.focus("ladder")
+        take_focus()
       }
     }
   >

@@ -14,7 +14,7 @@ import ./taste { Taste }
 
 pub view Notebook() {
   <section class="panel">
-    <header>
+    <header class="steady">
       <h2>"Their answers"</h2>
       <p class="progress" role="status">{progress()}</p>
     </header>
