@@ -32,7 +32,8 @@ view Page() {
     <Valley/>
     <div class="desk">
       <CallPanel/>
-      if game.triumph is some(triumph) { <Outcome triumph={triumph}/> }
+      // The key gives each evening its own Next evening, so a double click can't pass one by.
+      if game.triumph is some(triumph) { <Outcome key={game.tonight.number} triumph={triumph}/> }
       <Notebook/>
       <PastCalls/>
     </div>

@@ -17,15 +17,11 @@ fn open_with(pointer: Pointer, width: Int, night: Int) -> BrowserTab {
   tab
 }
 
-// The second tap is aimed at the window, since the first may have changed all that's under it.
 fn press_twice(tab: BrowserTab, pointer: Pointer, target: Str) {
   wait(1s)
-  if pointer == :mouse { return tab.double_click(target) }
   tab.focus(target)
   (x, y) = middle_of(tab, target)
-  tab.tap(target)
-  wait(150ms)
-  press_at(tab, pointer, x + 3.0, y - 3.0)
+  press_at(tab, pointer, x, y, is_double: true)
 }
 
 fn middle_of(tab: BrowserTab, target: Str) -> (F64, F64) {
@@ -33,16 +29,22 @@ fn middle_of(tab: BrowserTab, target: Str) -> (F64, F64) {
   (box.x + box.width / 2.0, box.y + box.height / 2.0)
 }
 
-fn press_at(tab: BrowserTab, pointer: Pointer, x: F64, y: F64) {
+// This aims at the window, since a first press may change all that's under a second.
+fn press_at(tab: BrowserTab, pointer: Pointer, x: F64, y: F64, is_double: Bool = false) {
   top = css(if tab.count(css("dialog")) == 0 { "html" } else { "dialog" })
   box = tab.bounding_box(top)
-  if pointer == :mouse {
-    tab.point_at(top, x - box.x, y - box.y)
-    tab.pointer_down()
-    tab.pointer_up()
-  } else {
+  if pointer == :finger {
     tab.finger_down(top, x - box.x, y - box.y)
     tab.finger_up()
+    if is_double {
+      wait(150ms)
+      press_at(tab, pointer, x + 3.0, y - 3.0)
+    }
+  } else {
+    tab.point_at(top, x - box.x, y - box.y)
+    if is_double { return tab.double_click(top) }
+    tab.pointer_down()
+    tab.pointer_up()
   }
 }
 
@@ -94,28 +96,24 @@ fn put_up(tab: BrowserTab, cover: Cover) -> (F64, F64) {
 }
 
 // Evenings 1 and 2 are won, and the damage to evening 9 brings a notice.
-fn after_pressing(tab: BrowserTab, pointer: Pointer, cover: Cover, times: Int) -> List<Text?> {
+fn after_pressing(tab: BrowserTab, pointer: Pointer, cover: Cover, is_double: Bool) -> List<Text?> {
   played = [old_entry(1, ["4 10 8--"], ""), old_entry(2, ["12 4 5--"], "")]
   damage = if cover == :notice { ",[9,3]" } else { "" }
   tab.store(:local, "alphorn", "\{\"sittings\":[{played.join(",")}{damage}]\}")
   tab.store(:local, "alphorn-drafts", none)
   tab.visit("/?evening=1")
   (x, y) = put_up(tab, cover)
-  for _ in 0..times {
-    press_at(tab, pointer, x, y)
-    wait(150ms)
-  }
-
+  press_at(tab, pointer, x, y, is_double: is_double)
   [tab.address(), on_ladder(tab), tab.stored(:local, "alphorn-drafts")]
 }
 
-test "whatever lies over the ladder, three quick presses on it do just what one does" {
+test "whatever lies over the ladder, a double press on it does just what one does" {
   set_time_limit(240s)
   (pointer, width, height) = each((Pointer.mouse, 1280, 800), (Pointer.finger, 390, 660))
   cover = each(covers)
   tab = open_with(pointer, width, 1)
   tab.resize(width, height)
-  expect after_pressing(tab, pointer, cover, 3) == after_pressing(tab, pointer, cover, 1)
+  expect after_pressing(tab, pointer, cover, true) == after_pressing(tab, pointer, cover, false)
 }
 
 test "a press on the ladder counts if it's a moment after a day's, or somewhere else" {

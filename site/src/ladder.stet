@@ -77,6 +77,7 @@ pub view Ladder() {
     role="group"
     aria-label="The ladder of harmonics"
     tabindex="0"
+    on.mount={aim.shield(element)}
     on.pointerup={shaping.release(:pointer(event.id))}
     on.pointercancel={shaping.release(:pointer(event.id))}
     on.keydown={keyboard.run_command(event)}
