@@ -1,8 +1,9 @@
 // While there's room, whatever is played in any tab is saved.
 import test_tabs { BrowserTab, css, open_tab }
 import ./notation { notes }
-import ./playing { Silence, figures, on_ladder, open_calendar }
+import ./playing { Silence, figures, guess, old_entry, on_ladder, open_calendar, open_old_diary }
 import ./speaker { Speaker }
+import ./taste { Taste }
 
 with test_tabs, Speaker = Silence {}
 
@@ -65,4 +66,94 @@ test "a tab that once failed to save a ladder saves it beside another tab's" {
   expect on_ladder(one) == "10, 11, 12"
   go_to(one, 2)
   expect on_ladder(one) == "7, 8, 9"
+}
+
+type Deed = call | hint | shape | mark_vreni | mark_ueli
+
+// All that's kept of an evening, as the page shows it.
+data Night {
+  calls: List<Text> = ["4 4 4"],
+  is_hinted: Bool = false,
+  ladder: Text = "4 4 4",
+  vreni: List<Text> = [],
+  ueli: List<Text> = [],
+}
+
+fn night_on(tab: BrowserTab) -> Night {
+  // Nobody in these tests asks for a second hint.
+  expect not tab.has_text(css(".entry"), "Wants")
+  Night {
+    calls: past_calls(tab),
+    is_hinted: tab.texts(css(".alp-vreni .hint")) == ["Reveal"],
+    ladder: on_ladder(tab).replace(",", ""),
+    vreni: tab.texts(css(".alp-vreni .guess")),
+    ueli: tab.texts(css(".alp-ueli .guess")),
+  }
+}
+
+// Each tab has a call and a guess of its own.
+table Player | call: Str | liking: Taste {
+  first      | "5 5 5"   | :arch
+  second     | "6 6 6"   | :bowl
+}
+
+fn Night.play(edit self, tab: BrowserTab, player: Player, deed: Deed) {
+  match deed {
+    :call => {
+      send(tab, player.call)
+
+      // The calls that were saved come first.
+      @calls.insert(1, player.call)
+    }
+    :hint => {
+      tab.press_in("Hint about Vreni", "enter")
+      @is_hinted = true
+    }
+    :shape => shape(tab, player.call)
+    :mark_vreni => {
+      guess(tab, "Vreni", player.liking)
+      @vreni = ["Guess: {player.liking.wish}"]
+    }
+    :mark_ueli => {
+      guess(tab, "Ueli", player.liking)
+      @ueli = ["Guess: {player.liking.wish}"]
+    }
+  }
+
+  if deed is :call | :shape { @ladder = player.call }
+}
+
+fn open_begun() -> BrowserTab {
+  tab = open_old_diary([1, 2, 3].map(night => old_entry(night, ["4 4 4"], "")))
+  tab.visit("/?evening=1")
+  tab
+}
+
+test "whatever one tab couldn't save, and another then played, both are kept once there's room" {
+  set_time_limit(120s)
+  unsaved = each(Deed.call, Deed.hint, Deed.shape, Deed.mark_vreni)
+  (other_deed, other_night, plays_on) = (each(Deed.all), each(1, 2), each(true, false))
+  var nights = List.filled(3, Night {})
+  one = open_begun()
+  one.set_storage_full(true)
+  nights[0].play(one, :first, unsaved)
+  one.set_storage_full(false)
+  other = open_tab("/?evening={other_night}")
+  nights[other_night - 1].play(other, :second, other_deed)
+
+  // An open ladder doesn't follow another tab's.
+  expect Night { ..night_on(one), ladder: nights[0].ladder } == nights[0]
+  if plays_on {
+    go_to(one, 2)
+    expect night_on(one) == nights[1]
+    go_to(one, 3)
+    nights[2].play(one, :first, unsaved)
+  } else {
+    one.reload()
+  }
+
+  for index, night in nights {
+    other.visit("/?evening={index + 1}")
+    expect night_on(other) == night
+  }
 }
