@@ -1,7 +1,5 @@
 // The state of the evening, and the clock that carries a call across the valley.
 import router
-import storage
-import widgets/toasts
 import ./best { Best }
 import ./card { Card }
 import ./draft { Draft }
@@ -9,36 +7,18 @@ import ./evening { Alp, Evening, EveningNumber, Herder }
 import ./exchange { long_after }
 import ./horn { Phrase }
 import ./marking
-import ./salvage { Salvage }
+import ./saving
 import ./score
 import ./shaping
 import ./sitting { Insight, Triumph }
 import ./speaker { Speaker }
 
-// While a slot's text is damaged, it uses its default, and its next save sets that text aside. So
-// the default is whatever can be salvaged.
-var salvaged = salvage_diary()
-var salvaged_drafts = salvage.of_drafts(Storage.get(:local, "alphorn-drafts") else "")
-
-live slot = storage.slot(
-  "alphorn",
-  @salvaged.diary,
-  from_text: salvage.whole_diary,
-  on.outside_change: drop_overtaken_call(),
-)
-
-live saved = @slot.value
-
-// Each evening's ladder, as it was last edited. If nothing can be saved, the player is told on
-// sending a call, and not at every note.
-live drafts = storage.slot("alphorn-drafts", @salvaged_drafts, shows_notice: false)
-
 // This is read once, so that play in another tab can't change which evening this one shows.
-var opening_number = @saved.last_played
+var opening_number = saving.diary.last_played
 live number = number_in_address() else @opening_number
 
 pub live tonight = Evening(@number)
-pub live so_far = @saved.sitting(@number)
+pub live so_far = saving.diary.sitting(@number)
 pub live latest = @so_far.latest_exchange(@tonight)
 
 // This counts milliseconds since the latest call began.
@@ -73,13 +53,13 @@ pub live triumph: Triumph? = if @first_win is some(won) and won.calls <= @judged
 }
 
 pub fn triumph_on(which: EveningNumber) -> Triumph? {
-  if which == @number { @triumph } else { @saved.triumph(which) }
+  if which == @number { @triumph } else { saving.diary.triumph(which) }
 }
 
 pub live best_so_far: Best? = best.among(@judged_calls, @tonight)
 
 pub fn best_on(which: EveningNumber) -> Best? {
-  if which == @number { @best_so_far } else { @saved.best(which) }
+  if which == @number { @best_so_far } else { saving.diary.best(which) }
 }
 
 // The shadow takes five seconds to climb after each call.
@@ -91,25 +71,6 @@ pub live dusk = {
 fn number_in_address() -> EveningNumber? { EveningNumber.of(try router.query("evening")?.to_int()) }
 
 pub fn go_to(other: EveningNumber) { router.push("?evening={other}") }
-
-fn salvage_diary() -> Salvage {
-  Storage.get(:local, "alphorn").map(text => salvage.of_diary(text)) else Salvage {}
-}
-
-// If damage comes while the page is open, the slot goes on with what it had, and saving that would
-// lose what another tab has played since. After a failed save, though, the slot has the later play.
-fn mend_before_saving() {
-  @slot.read_again()
-  if not @slot.is_unreadable or @slot.has_failed { return }
-  @salvaged = salvage_diary().over(@saved)
-  @slot.set(@salvaged.diary)
-}
-
-task report_loss {
-  restart on @salvaged.notice()
-
-  if @salvaged.notice() is some(words) { toasts.show(words, kind: :warning, duration: 0s) }
-}
 
 task begin_evening {
   restart on @number
@@ -123,17 +84,17 @@ task keep_draft {
 
   tonight_number = @number
   last_sent = @so_far.calls.last().map(call => Draft.from_phrase(call))
-  var kept = @drafts.value.get(tonight_number) else last_sent else Draft()
+  var kept = saving.draft_of(tonight_number) else last_sent else Draft()
   shaping.start_from(kept)
   loop {
     await until shaping.call.notes != kept.notes
     kept = shaping.call
-    @drafts.change(it => it[tonight_number] = kept)
+    saving.set_draft(tonight_number, kept)
   }
 }
 
 // If another tab has called on this evening, the call that's sounding here is no longer the latest.
-fn drop_overtaken_call() {
+pub fn drop_overtaken_call() {
   if @so_far.calls.size != @calls_when_sent { settle() }
 }
 
@@ -147,9 +108,8 @@ pub fn insight(about: Alp) -> Insight {
 }
 
 pub fn take_hint(about: Alp) {
-  tonight_number = @number
-  mend_before_saving()
-  @slot.change(it => it.add_hint(tonight_number, about))
+  saving.mend_before_saving()
+  saving.add_hint(@number, about)
 }
 
 pub fn study(answer: Study) {
@@ -167,10 +127,8 @@ pub fn stop_studying() {
 pub fn send(call: Phrase) {
   if @is_waiting { return }
   shaping.let_go()
-  tonight_number = @number
-  mend_before_saving()
-  guesses = marking.standing_guesses()
-  @slot.change(it => it.add_call(tonight_number, call, guesses))
+  saving.mend_before_saving()
+  saving.add_call(@number, call, marking.standing_guesses())
   @calls_when_sent = @so_far.calls.size
   stop_studying()
   carry()
