@@ -5,7 +5,7 @@ import browser
 const double_press_time = 500ms
 const double_press_pixels = 32.0
 
-data Click { target: Node, x: F64, y: F64 }
+data Click { target: Node, event: MouseEvent }
 
 // A click outside the shielded element, for as long as it could begin a double press.
 var first_half: Click? = none
@@ -29,7 +29,7 @@ pub fn shield(element: HTMLElement) {
 fn note_click(click: MouseEvent, shielded: HTMLElement) {
   target = click.target?.as<Node>() else return
   if click.detail == 0 or shielded.contains(target) { return }
-  remember(Click { target, x: click.client_x, y: click.client_y })
+  remember(Click { target, event: click })
 }
 
 action remember(click: Click) {
@@ -42,8 +42,9 @@ action remember(click: Click) {
 
 fn drop_if_left_over(press: MouseEvent) {
   first = @first_half else return
-  distance = (press.client_x - first.x).hypot(press.client_y - first.y)
-  if distance < double_press_pixels and not first.target.is_connected {
+  if first.target.is_connected { return }
+  distance = (press.client_x - first.event.client_x).hypot(press.client_y - first.event.client_y)
+  if distance < double_press_pixels {
     press.prevent_default()
     press.stop_propagation()
   }
