@@ -43,6 +43,8 @@ pub fn Diary.sitting(self, number: EveningNumber) -> Sitting {
   @sittings.get(number) else Sitting {}
 }
 
+pub fn Diary.call_count(self) -> Int { @sittings.values().sum(played => played.calls.size) }
+
 pub fn Diary.add_call(edit self, number: EveningNumber, call: Phrase, guesses: Map<Alp, Taste>) {
   claim @sitting(number).calls == (old self).sitting(number).calls + [call]
   claim @sitting(number).hints == (old self).sitting(number).hints

@@ -95,7 +95,7 @@ task keep_draft {
 
 // If another tab has called on this evening, the call that's sounding here is no longer the latest.
 pub fn drop_overtaken_call() {
-  if @so_far.calls.size != @calls_when_sent { settle() }
+  if carry.running and @so_far.calls.size != @calls_when_sent { settle() }
 }
 
 pub fn card_of(herder: Herder) -> Card {
@@ -108,8 +108,9 @@ pub fn insight(about: Alp) -> Insight {
 }
 
 pub fn take_hint(about: Alp) {
-  saving.mend_before_saving()
-  saving.add_hint(@number, about)
+  earlier = @so_far.hints_about(about)
+  saving.catch_up()
+  saving.record(:hint(@number, about, earlier))
 }
 
 pub fn study(answer: Study) {
@@ -127,8 +128,8 @@ pub fn stop_studying() {
 pub fn send(call: Phrase) {
   if @is_waiting { return }
   shaping.let_go()
-  saving.mend_before_saving()
-  saving.add_call(@number, call, marking.standing_guesses())
+  saving.catch_up()
+  saving.record(:call(@number, call, marking.standing_guesses()))
   @calls_when_sent = @so_far.calls.size
   stop_studying()
   carry()

@@ -16,8 +16,8 @@ const slack = 4.0
 // Where the rungs are in the window.
 data Roll { left: F64, top: F64, width: F64, height: F64 }
 
-// A drag is measured against the rungs where they were when it began, so that only the pointer's own
-// movement counts. Sideways, it goes from the beat where it began, and the note's length then.
+// A drag is measured against the rungs where they were when it began, so that only the pointer's
+// own movement counts. Sideways, it goes from the beat where it began, and the note's length then.
 data Drag { roll: Roll, from_beat: F64, beats: Int, has_stretched: Bool = false }
 
 var drag: Drag? = none
@@ -119,11 +119,7 @@ view Pad(harmonic: Harmonic) {
     on.pointerdown={if is_meant(event) { shaping.blow(harmonic, :pointer(event.id)) }}
     on.pointermove={}
     on.click={
-      if event.click_count == 0 {
-        shaping.blow(harmonic, held_by: none)
-      } else {
-        take_focus()
-      }
+      if event.click_count == 0 { shaping.blow(harmonic, held_by: none) } else { take_focus() }
     }
   >
     <b>{harmonic}</b>

@@ -6,6 +6,7 @@ import ./card { Card }
 import ./evening { Alp, summer_evenings }
 import ./game
 import ./marks { Marks, Stroke }
+import ./overlay
 import ./taste { Taste }
 
 const key_prefix = "alphorn-marks-"
@@ -15,28 +16,50 @@ data Slate { marks: Map<Alp, Marks> }
 
 Slate is Json { is_saved = true }
 
-var slates = read_slates()
-var has_failed = false
+// Each herder's marks, by evening.
+var penciled = overlay.over(read_marks())
 
-live other_tabs = storage.watch(key_prefix, on.outside_change: @slates = read_slates())
+live other_tabs = storage.watch(key_prefix, on.outside_change: catch_up())
 
-fn read_slates() -> Map<Int, Slate> {
-  var found = Map<Int, Slate>()
+fn read_marks() -> Map<(Int, Alp), Marks> {
+  var found = Map<(Int, Alp), Marks>()
   for number in 1..=summer_evenings {
     text = Storage.get(:local, "{key_prefix}{number}") else continue
 
     // Marks that aren't just as the page wrote them are damaged, and are dropped.
     if json.try_decode<Slate>(text) is some(slate) and json.encode(slate) == text {
-      found[number] = slate
+      for alp, marked in slate.marks { found[(number, alp)] = marked }
     }
   }
 
   found
 }
 
-pub fn marks_on(alp: Alp) -> Marks {
-  @slates.get(game.tonight.number)?.marks.get(alp) else Marks()
+fn catch_up() { @penciled.follow(read_marks()) }
+
+// Whatever can't be saved now is tried again next time.
+fn save() {
+  for number in Set.of(@penciled.unsaved.keys().map(key => key.0)) {
+    var slate = Slate { marks: Map() }
+    for key, marked in @penciled.all() {
+      if key.0 == number { slate.marks[key.1] = marked }
+    }
+
+    _ = Storage.set(:local, "{key_prefix}{number}", json.encode(slate))
+  }
+
+  catch_up()
 }
+
+task save_on_leaving {
+  loop {
+    await Window.wait_for(["pagehide"])
+    catch_up()
+    save()
+  }
+}
+
+pub fn marks_on(alp: Alp) -> Marks { @penciled.get((game.tonight.number, alp)) else Marks() }
 
 pub fn standing_guesses() -> Map<Alp, Taste> {
   var standing = Map<Alp, Taste>()
@@ -55,11 +78,10 @@ pub fn can_mark(card: Card, liking: Taste) -> Bool {
 pub fn mark(card: Card, stroke: Stroke, liking: Taste) {
   if not can_mark(card, liking) { return }
 
-  // Another tab's marks may not have been heard of yet. After a failed save, though, ours are
-  // later.
-  if not @has_failed { @slates = read_slates() }
-  number = game.tonight.number
-  edit slate = @slates.get_or_insert(number, Slate { marks: Map() })
-  slate.marks.get_or_insert(card.herder.alp, Marks()).apply(stroke, liking)
-  @has_failed = not Storage.set(:local, "{key_prefix}{number}", json.encode(slate))
+  // Another tab's marks may not have been heard of yet.
+  catch_up()
+  var marked = marks_on(card.herder.alp)
+  marked.apply(stroke, liking)
+  @penciled.set((game.tonight.number, card.herder.alp), marked)
+  save()
 }

@@ -157,3 +157,78 @@ test "whatever one tab couldn't save, and another then played, both are kept onc
     expect night_on(other) == night
   }
 }
+
+test "an unsaved win keeps its guesses, and follows the calls that another tab has saved" {
+  one = open_tab("/?evening=3")
+  one.set_storage_full(true)
+  guess(one, "Odile", :arch)
+  send(one, "4 11 5")
+  one.set_storage_full(false)
+  send(open_tab("/?evening=3"), "7 7 7")
+  one.reload()
+  expect past_calls(one) == ["7 7 7", "4 11 5"] and one.texts(css(".naming-right")).size == 1
+  expect one.is_visible("In 2 calls and with no hints, before nightfall.")
+}
+
+test "another tab's call ends the wait for an unsaved one only if it's on the same evening" {
+  one = open_tab("/?evening=1")
+  one.set_storage_full(true)
+  shape(one, "5 5 5")
+  one.press("enter")
+  one.set_storage_full(false)
+  night = each(1, 2)
+  send(open_tab("/?evening={night}"), "6 6 6")
+  expect one.is_visible("Skip ahead") == (night == 2)
+}
+
+test "the evening last called on opens, whichever tab's call was saved last" {
+  one = open_tab("/?evening=17")
+  one.set_storage_full(true)
+  send(one, "5 5 5")
+  one.set_storage_full(false)
+  is_overtaken = each(true, false)
+  if is_overtaken { send(open_tab("/?evening=2"), "6 6 6") }
+  one.press_in("Hint about Vreni", "enter")
+  expect not one.is_visible(failure)
+  expect open_tab("/").is_visible(if is_overtaken { "Evening 2" } else { "Evening 17" })
+}
+
+test "unsaved play is added to a diary that the tab hasn't heard of, even a damaged one" {
+  one = open_begun()
+  one.set_storage_full(true)
+  send(one, "5 5 5")
+  one.set_storage_full(false)
+  damage = each("", ",[9,3]")
+  text = "\{\"sittings\":[{old_entry(1, ["4 4 4", "6 6 6"], "")}{damage}]\}"
+  one.store(:local, "alphorn", text, is_heard: false)
+  send(one, "7 7 7")
+  one.reload()
+  expect past_calls(one) == ["4 4 4", "6 6 6", "5 5 5", "7 7 7"]
+  expect (one.stored(:local, "alphorn.unread") == text) == (damage != "")
+}
+
+test "three tabs that all failed to save keep one another's calls" {
+  tabs = [open_begun(), open_tab("/?evening=1"), open_tab("/?evening=1")]
+  for index, tab in tabs {
+    tab.set_storage_full(true)
+    send(tab, "{5 + index} 4 4")
+  }
+
+  for tab in tabs { tab.set_storage_full(false) }
+  for index, tab in tabs { send(tab, "{5 + index} 9 9") }
+  for tab in tabs {
+    expect past_calls(tab) == ["4 4 4", "5 4 4", "5 9 9", "6 4 4", "6 9 9", "7 4 4", "7 9 9"]
+  }
+}
+
+test "the mute is saved again after a failure, though another tab has saved its own" {
+  one = open_tab("/")
+  one.set_storage_full(true)
+  for _ in 0..2 { one.press_in("Mute", "enter") }
+  one.set_storage_full(false)
+  other = open_tab("/")
+  for _ in 0..2 { other.press_in("Mute", "enter") }
+  one.press_in("Mute", "enter")
+  other.reload()
+  expect other.attribute("Mute", "aria-pressed") == "true"
+}

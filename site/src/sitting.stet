@@ -50,10 +50,12 @@ pub fn Sitting.add_call(edit self, call: Phrase, standing: Map<Alp, Taste>) {
   if not sent.is_empty() { @guesses = sent }
 }
 
+pub fn Sitting.hints_about(self, about: Alp) -> Size { @hints.count(alp => alp == about) }
+
 pub type Insight = nothing | feature | taste
 
 pub fn Sitting.insight(self, about: Alp) -> Insight {
-  match @hints.count(alp => alp == about) {
+  match @hints_about(about) {
     0 => :nothing
     1 => :feature
     else => :taste
