@@ -86,13 +86,16 @@ class Tab:
             time.sleep(0.05)
         return True
 
-    def reload(self):
-        self.evaluate("window.isStale = true")
+    def navigate(self, method, **params):
         self.has_navigated = False
-        self.command("Page.reload")
+        self.command(method, **params)
         # A question that's put to the old page as it goes is never answered.
         while not self.has_navigated:
             self.next_message()
+
+    def reload(self):
+        self.evaluate("window.isStale = true")
+        self.navigate("Page.reload")
         assert self.becomes_true("!window.isStale && document.querySelector('#ladder')"), "the page didn't reload"
 
     def box_of(self, selector):
