@@ -1,5 +1,5 @@
 #!/usr/bin/env python3
-"""Leaves the page while a horn is sounding, comes back, and listens."""
+"""Leaves the page or stops its sound while a horn is sounding, comes back, and listens."""
 import time
 
 from chromium.tab import open_tab
@@ -51,8 +51,8 @@ def leave_and_come_back(tab, seconds):
     assert tab.becomes_true("window.is_back"), "the browser didn't keep the page, so nothing was tested"
 
 
-def check_silence(tab, what):
-    assert not tab.becomes_true(f"loudest > {SILENCE}", seconds=3), f"a horn plays on after {what}"
+def plays_on(tab):
+    return tab.becomes_true(f"loudest > {SILENCE}", seconds=2)
 
 
 def check_next_call_keeps_time(tab):
@@ -71,11 +71,64 @@ def check_back(seconds_away):
         assert tab.becomes_true("loudest > 0.05"), "the call doesn't begin"
         time.sleep(2)
         leave_and_come_back(tab, seconds_away)
-        check_silence(tab, f"{seconds_away} s away")
+        assert not plays_on(tab), f"a horn plays on after {seconds_away} s away"
         shown = [count(tab, part) for part in (".peak.lit", ".answers .tile", ".skip", SEND)]
         assert shown == [2, 5, 0, 1], f"the call isn't over after {seconds_away} s away: {shown}"
         check_next_call_keeps_time(tab)
 
 
+def go_back(tab):
+    leave_and_come_back(tab, 1)
+
+
+def freeze(tab):
+    """A browser does this to a tab that's out of sight."""
+    tab.evaluate("document.addEventListener('resume', () => forget())")
+    tab.command("Page.setWebLifecycleState", state="frozen")
+    time.sleep(1)
+    tab.command("Page.setWebLifecycleState", state="active")
+
+
+def interrupt(tab):
+    """A phone does this as it rings. Chromium can't be asked to, so this acts it out."""
+    tab.evaluate("""(async () => {
+      Object.defineProperty(audio, "state", { value: "interrupted", configurable: true });
+      await audio.suspend();
+      await new Promise(resolve => setTimeout(resolve, 1000));
+      delete audio.state;
+      forget();
+      if (audio.state != "closed") await audio.resume();
+    })()""")
+
+
+def blow_call(tab):
+    tab.click(SEND)
+
+
+def replay_answer(tab):
+    tab.click(SEND)
+    tab.click(".skip")
+    tab.click(".alp-odile .tile")
+
+
+def is_left_over(begin, stop):
+    """Whatever stops the sound, and not the picture, none of it may be heard late."""
+    with open_tab("/?evening=17", LISTENER) as tab:
+        begin(tab)
+        assert tab.becomes_true("loudest > 0.05"), "nothing sounds"
+        stop(tab)
+        is_heard = plays_on(tab)
+        tab.enter(".pad")
+        assert tab.becomes_true("loudest > 0.05"), f"there's no more sound after {stop.__name__}"
+        return is_heard
+
+
+late = [
+    f"{begin.__name__}, then {stop.__name__}"
+    for begin in (blow_call, replay_answer)
+    for stop in (go_back, freeze, interrupt)
+    if is_left_over(begin, stop)
+]
+assert not late, f"these leave a sound to be heard late: {late}"
 check_back(3)
 check_back(22)
