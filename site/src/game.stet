@@ -79,6 +79,16 @@ task begin_evening {
   stop_studying()
 }
 
+// A browser may keep a page that's left, and show it again on Back.
+task settle_on_return {
+  loop {
+    await Window.wait_for(["pagehide"])
+    await Window.wait_for(["pageshow"])
+    shaping.let_go()
+    settle()
+  }
+}
+
 task keep_draft {
   restart on @number
 

@@ -59,6 +59,28 @@ action wake() {
   await context.resume() catch _ { return }
 }
 
+// At these times a browser stops the sound's clock but not the picture's, and later goes on from
+// where it was. So all that's lined up is dropped, with its echo, and the next note starts afresh.
+task drop_stopped_sound {
+  run while @mixer is not none
+
+  context = @mixer?.context else return
+  window.on_pagehide(_ => shut_down())
+  document.on("freeze", _ => shut_down())
+  context.on_statechange(_ => if context.state == :interrupted { shut_down() })
+}
+
+action shut_down() {
+  overlap if running
+
+  Mixer { context, volume, .. } = @mixer.take() else return
+  @channels = Map()
+  volume.disconnect()
+
+  // It's silent already, even if it won't close.
+  await context.close() catch _ { return }
+}
+
 fn fade_out(channel: Channel, after: F64) {
   playing = @channels.get(channel) else return
   when = max(playing.fader.context.current_time, playing.since + after)
