@@ -54,7 +54,7 @@ spec fn keeps_guesses(was: Sitting, now: Sitting) -> Bool {
   }
 }
 
-pub fn Backlog.new(saved: Diary) -> Backlog { Backlog { saved, plays: [], diary: saved } }
+pub fn Backlog.new(take saved: Diary) -> Backlog { Backlog { saved, plays: [], diary: saved } }
 
 pub fn Backlog.add(edit self, play: Play) {
   claim @plays == old @plays + [play] and @saved == old @saved
@@ -64,7 +64,7 @@ pub fn Backlog.add(edit self, play: Play) {
 }
 
 // Takes in what other tabs have saved since. It comes first, and this tab's play follows.
-pub fn Backlog.follow(edit self, newest: Diary) {
+pub fn Backlog.follow(edit self, take newest: Diary) {
   claim @plays == old @plays and @saved == newest
 
   has_later_call = newest.call_count() > @saved.call_count()

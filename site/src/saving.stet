@@ -33,6 +33,7 @@ live drafts_slot = storage.slot(drafts_key, @salvaged_drafts, shows_notice: fals
 var backlog: Backlog? = none
 var drafts = overlay.over(@salvaged_drafts)
 
+// Both keys begin with the diary's.
 live other_tabs = storage.watch(diary_key, on.outside_change: follow_other_tabs())
 
 pub live diary = @backlog?.diary else @slot.value
@@ -84,7 +85,7 @@ pub fn record(play: Play) {
   save(pending)
 }
 
-fn save(pending: Backlog) {
+fn save(take pending: Backlog) {
   @slot.set(pending.diary)
   @backlog = if @slot.has_failed { pending } else { none }
 }
