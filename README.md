@@ -20,7 +20,7 @@ It's written in Stet, whose pages are experimental. It has been tried only in Ch
   farthest herder's has arrived, sending does nothing, though you can shape the next call, take hints
   and hear earlier answers. After that, a new call cuts short whatever is still sounding.
 - **Skip ahead,** by its button or by Escape on the ladder, to end the wait. A reload, a change of
-  evening or another tab's call on this evening ends it too.
+  evening, leaving the page or another tab's call on this evening ends it too.
 - **Compare a herder's answers.** You get a new one for each call that misses, up to four, and then
   they come round again. Click one to hear it and trace it on the ladder. Each herder has two hints,
   which are offered from the moment that the evening's first call is sent.
@@ -35,14 +35,16 @@ It's written in Stet, whose pages are experimental. It has been tried only in Ch
   earliest reason. A taste that has never gone with a call, as this herder's guess, isn't tested.
 - **Light every peak with one call.** The herders then play it back to you, and end on a chord. The
   nearest may begin up to five seconds before the farthest has heard it. A hint that's taken while
-  the winning call is crossing counts.
+  the winning call is crossing counts. On a narrow screen the outcome comes below the ladder, and
+  only its heading lies over the lake.
 - **Earn up to three stars:** for winning before nightfall, for winning with no hints, and for naming
   every taste, which means that each herder's true taste went with the first winning call as your
   guess. The calendar shows them, and the summer's total.
 - **See how close you've come.** An evening's best is the most peaks that any one of its calls lights.
   Until the evening is won, the calendar shows it, as "3/5" or "0/5". Your calls are numbered, and the
   earliest that holds the best is labeled "Best so far", unless it lit none. A call counts once the
-  farthest herder has heard it, so an evening has no figure while its first call is crossing.
+  farthest herder has heard it, and at once in other tabs. So an evening has no figure in this tab
+  while its first call is crossing.
 
 The shadow climbs with each call. Night falls on the eighth, but nothing is lost by playing on.
 There are a hundred evenings, the same for everyone, and they don't change. The first has three
@@ -54,6 +56,13 @@ evening opens the one that was last called on, in any tab.
 The browser keeps a diary of the calls that you've sent, the guesses that went with them and the
 hints that you've taken. It also keeps each evening's ladder and marks. If two tabs edit the same
 evening's ladder, the later edit is kept. Tabs on one evening show the same marks.
+
+What can't be saved stays in its tab, which goes on showing other tabs' play. Once there's room, it's
+saved with the tab's next call or hint, ladder edit or mark, whichever is of its kind, or as the page
+is left. **If two tabs played one evening meanwhile, what was saved comes first, and the unsaved calls
+follow it with their guesses.** So no call is dropped, though its number may change, and stars go by
+the evening as it then stands. Both tabs' hints count, and one that both took counts once. Of two
+edits to a ladder, or to one herder's marks, the later is kept.
 
 The mute is kept from one visit to the next, and a first visit has sound on. Each open tab keeps its
 own, and a new one starts with the latest. If nothing can be saved, muting lasts for that visit.
@@ -82,13 +91,19 @@ dropped without a notice, and what was ruled out stays so.
 - Nor can damage that leaves another guess that could have been sent, or other marks that could have
   been made.
 - If nothing can be saved, marks last for that visit, with no notice of their own.
-- A page from before there were guesses, if it's still open, drops them from the diary when it saves.
-  It keeps the calls and the hints.
+- Some cuts in the saved diary lose an evening or its guesses with no notice.
+- An open page can bring back an erased diary.
+- A dismissed "couldn't be saved" notice doesn't return while saving still fails.
+- If two tabs save within a few milliseconds of each other, one's save may be lost.
+- Another tab can show a star that a hint then takes back.
+- Enter presses the button that was last clicked, even "Reveal".
+- High-contrast themes hide the rungs and the notes' lengths.
+- The note keys are places on a QWERTY keyboard.
 
 ## The rules that it keeps
 
 The proofs cover how the game works things out. That the page then shows, plays and saves the right
-thing at the right time is only tested, except where a rule says more. REVIEWS.md lists the known bugs.
+thing at the right time is only tested, except where a rule says more.
 
 **Every note is a whole-numbered harmonic of the horn.**
 - Proved: when the synthesizer starts a list of notes, it sounds each once and no other, and asks the
@@ -118,7 +133,15 @@ thing at the right time is only tested, except where a rule says more. REVIEWS.m
 - Checked whenever a phrase is composed or a saved one is read: that it's playable, with three notes
   or more in one breath.
 - Only tested: that the search for each of the hundred evenings ends, and that the keys and the
-  pointer edit the ladder as they should. A double click elsewhere can edit it too (REVIEWS.md, bug 2).
+  pointer edit the ladder as they should.
+
+**A press takes no hint, and adds or changes no note, that the player didn't aim at.** A tap counts on
+Hint only if it came down on the button, and on the ladder only within four pixels of a rung or a pad.
+The ladder stays where it is throughout an evening, and a drag follows only the pointer's own movement.
+For half a second after a click on something that then goes away, it ignores presses near that spot.
+- Only tested: all of this, with Chromium's emulated touch. aiming.tests taps beside the controls and
+  watches the ladder's place at nine widths, and test/broad_finger.py taps with a wide fingertip.
+  double_press.tests compares a double press with a single one, on what can lie over the ladder.
 
 **Answers show what a herder likes, and are delayed by the distance.**
 - Proved: every answer meets its herder's taste, and is due when sound would have gone there and
@@ -137,6 +160,12 @@ before the farthest has heard it.
   every herder has heard the call and answered it.
 - Only tested: that the page sends nothing during that wait, and shows nothing early. game.tests
   sends calls at all sorts of moments, and compares the page with its model.
+
+**What's heard of a call keeps time with what's seen.** Leaving the page ends the call. If the browser
+freezes the page or interrupts its sound, the rest of that call is silent, and the picture goes on.
+- Only tested: test/leaving.py comes Back to the built page, listens, and times the next call.
+  test/late_sound.py also freezes it, and acts out a phone's interruption.
+- Not covered: a delay that the browser doesn't report as one of those, such as a wireless speaker's.
 
 **A herder's true taste is never ruled out, and no card, row or star gives away more than the player
 has heard or been told.**
@@ -179,9 +208,19 @@ has heard or been told.**
   which guesses went with one. An evening is won exactly when one of its calls pleased everyone, and
   the win is counted at the first that did.
 - Only tested: that the diary is saved and comes back, that each evening keeps its ladder, and play in
-  several tabs. After a failed save, a tab can stop saving until it's reloaded (REVIEWS.md, bug 1).
+  several tabs.
 - Only tested: that all hundred evenings have the hidden phrase, the tastes and the answers that
   site/src/golden/summer.txt records, and that a saved summer is still won on the page.
+
+**While there's room, whatever is played in any tab is saved.**
+- Proved: when a tab's unsaved play is added to a saved diary, each evening has the saved calls and
+  then the unsaved ones, with none dropped or doubled. Saved guesses stay with their calls, no saved
+  hint is lost, and no herder gives more hints than some tab asked for.
+- Proved: an unsaved ladder, or a herder's unsaved marks, stands exactly until what's saved for it
+  changes. Editing one changes no other.
+- Only tested: that unsaved hints and guesses are kept, and that the page reads the latest save before
+  it writes, and tries again when it should. saving.tests pairs each kind of unsaved play with each
+  kind in another tab.
 
 **Damage to one evening's saved play never costs another, and every diary saved so far reads as
 before.** The exception is damage that gives two entries one number, as Limits says.
@@ -189,7 +228,7 @@ before.** The exception is damage that gives two entries one number, as Limits s
   unless another gives a different account of the same evening. Nothing else is kept. If one of them
   is dropped, there's a notice to show.
 - Only tested: finding the entries and telling whether each is whole. Damage that's missed there loses
-  play with no notice (REVIEWS.md, bug 3). salvage.tests tries a slip or an early end at every
+  play with no notice, as Limits says. salvage.tests tries a slip or an early end at every
   character of a diary, and diary.tests opens generated damage on the page.
 - Only tested: that undamaged and older diaries read as they were saved, the notice's words, setting
   the text aside, and damage that comes while a page is open.
@@ -210,8 +249,8 @@ It's all in site/src.
 
 | Part | Files |
 |-|-|
-| The rules, with no vars or views | horn, taste, taste_meaning, composer, evening, repertoire, exchange, score, score_meaning, draft, sitting, best, card, marks, diary, entries, salvage |
-| State and input | game, shaping, marking, keyboard |
+| The rules, with no vars or views | horn, taste, taste_meaning, composer, evening, repertoire, exchange, score, score_meaning, draft, sitting, best, card, marks, diary, entries, salvage, backlog, overlay |
+| State and input | game, saving, shaping, marking, keyboard, aim |
 | Sound | speaker, synthesizer, voice |
 | The picture | valley, landscape, terrain, figures, harmony |
 | The controls | app, call_panel, ladder, notebook, herder_card, past_calls, sketch, calendar, help |

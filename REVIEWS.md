@@ -1,5 +1,8 @@
 # Reviews
 
+Bugs 1, 2, 4, 5 and 6 below have been fixed, and so has the pad that scrolled the page. README.md gives
+bug 3 as a limit, with most of the points that were left to the owner.
+
 ## 2027-01-08, of commit 7896938
 
 Three bugs, each seen in the built page in Chromium. A dash after a note is one more beat.
