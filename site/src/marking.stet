@@ -54,6 +54,7 @@ fn save() {
 task save_on_leaving {
   loop {
     await Window.wait_for(["pagehide"])
+    if @penciled.unsaved.is_empty() { continue }
     catch_up()
     save()
   }

@@ -117,9 +117,8 @@ fn save_drafts() {
 task save_on_leaving {
   loop {
     await Window.wait_for(["pagehide"])
-    if @backlog is not none { catch_up() }
+    follow_other_tabs()
     if @backlog is some(pending) { save(pending) }
-    catch_up_drafts()
     if not @drafts.unsaved.is_empty() { save_drafts() }
   }
 }
