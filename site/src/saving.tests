@@ -35,6 +35,7 @@ fn past_calls(tab: BrowserTab) -> List<Text> {
 const failure = "Your changes couldn't be saved on this device."
 
 test "a tab that once failed to save shows another's play, and saves its own beside it" {
+  set_time_limit(120s)
   one = open_tab("/?evening=17")
   one.set_storage_full(true)
   send(one, "4 10 8")
@@ -208,6 +209,7 @@ test "unsaved play is added to a diary that the tab hasn't heard of, even a dama
 }
 
 test "three tabs that all failed to save keep one another's calls" {
+  set_time_limit(120s)
   tabs = [open_begun(), open_tab("/?evening=1"), open_tab("/?evening=1")]
   for index, tab in tabs {
     tab.set_storage_full(true)

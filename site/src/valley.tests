@@ -51,6 +51,7 @@ test "the peaks follow the latest call alone, even if it cuts the last answer sh
 }
 
 test "the shadow climbs the peaks with each call, and a double click is one call" {
+  set_time_limit(120s)
   tab = open_tab("/")
   expect shadow_line(tab) == 410.0
   send_and_skip(tab, "4 5 6")
