@@ -141,3 +141,29 @@ test "nothing in the valley is covered, whatever the window's size and the eveni
     }
   }
 }
+
+fn is_inside(inner: BoundingBox, outer: BoundingBox) -> Bool {
+  inner.x >= outer.x
+    and inner.y >= outer.y
+    and inner.x + inner.width <= outer.x + outer.width
+    and inner.y + inner.height <= outer.y + outer.height
+}
+
+test "the outcome lies in the valley, but on a narrow screen all but its heading is below the ladder" {
+  set_time_limit(120s)
+  tab = open_won(17, "12 6 5 4")
+  for (width, is_narrow) in [(390, true), (992, true), (993, false)] {
+    tab.resize(width, 800)
+    valley = tab.bounding_box(css(".valley"))
+    button = tab.bounding_box("Call across the valley")
+    vreni = tab.bounding_box(css(".entry.alp-vreni"))
+    expect is_inside(tab.bounding_box(css("h2", text: "You lit the whole range")), valley)
+    for box in [tab.bounding_box(css(".outcome .stars")), tab.bounding_box("Next evening")] {
+      if is_narrow {
+        expect box.y >= button.y + button.height and box.y + box.height <= vreni.y
+      } else {
+        expect is_inside(box, valley)
+      }
+    }
+  }
+}

@@ -97,3 +97,21 @@ test "every pad and every rung blows the harmonic that's written beside it" {
     expect pads[i].y < bar.y + bar.height / 2.0 < pads[i].y + pads[i].height
   }
 }
+
+test "a drag goes on outside the ladder, can be taken back, and ends where it's let go" {
+  set_time_limit(120s)
+  tab = open_tab("/?evening=17")
+  tab.resize(1280, 800)
+  blow(tab, "4 6 8")
+  outside = tab.bounding_box(css(".roll")).width + 100.0
+  point_at(tab, 2, 6)
+  tab.pointer_down()
+  tab.point_at(css(".roll"), outside, -100.0)
+  expect on_ladder(tab) == "4, 12 for 4 beats, 8"
+  point_at(tab, 2, 6)
+  expect on_ladder(tab) == "4, 6, 8"
+  tab.point_at(css(".roll"), outside, -100.0)
+  tab.pointer_up()
+  point_at(tab, 2, 5)
+  expect on_ladder(tab) == "4, 12 for 4 beats, 8"
+}

@@ -234,3 +234,52 @@ test "the mute is saved again after a failure, though another tab has saved its 
   other.reload()
   expect other.attribute("Mute", "aria-pressed") == "true"
 }
+
+fn outcome(tab: BrowserTab) -> (List<Text>, List<Text>) {
+  (tab.texts(css(".outcome p")), tab.texts(css(".outcome .earned")))
+}
+
+test "unsaved hints are added to another tab's, and one that both took counts once" {
+  one = open_tab("/?evening=17")
+  send(one, "4 10 8")
+  one.set_storage_full(true)
+  for hint in ["Hint about Vreni", "Reveal Vreni’s taste"] { one.press_in(hint, "enter") }
+  one.set_storage_full(false)
+  other = open_tab("/?evening=17")
+  for hint in ["Hint about Vreni", "Hint about Ueli"] { other.press_in(hint, "enter") }
+  send(one, "12 6 5 4")
+  one.reload()
+  expect outcome(one)
+    == (["In 2 calls and with 3 hints, before nightfall."], ["Earned: before nightfall"])
+}
+
+test "an unsaved win loses its star for daylight if another tab saves seven misses" {
+  set_time_limit(120s)
+  one = open_tab("/?evening=17")
+  one.set_storage_full(true)
+  send(one, "12 6 5 4")
+  expect one.count(css(".outcome .earned")) == 2
+  one.set_storage_full(false)
+  other = open_tab("/?evening=17")
+  for _ in 0..7 { send(other, "7 7 7") }
+  by_starlight = outcome(one)
+  expect by_starlight == (["In 8 calls and with no hints, by starlight."], ["Earned: no hints"])
+  one.reload()
+  expect outcome(one) == by_starlight
+}
+
+test "unsaved marks on two evenings bring no notice, and each is saved to its own" {
+  tab = open_tab("/?evening=17")
+  tab.set_storage_full(true)
+  guess(tab, "Vreni", :high_first)
+  go_to(tab, 2)
+  guess(tab, "Ueli", :few_notes)
+  expect tab.count(css(".toast")) == 0
+  tab.set_storage_full(false)
+  tab.reload()
+  expect tab.texts(css(".alp-ueli .guess")) == ["Guess: just 3 notes"]
+  expect tab.count(css(".guess")) == 1
+  go_to(tab, 17)
+  expect tab.texts(css(".alp-vreni .guess")) == ["Guess: a start on 11 or 12"]
+  expect tab.count(css(".guess")) == 1
+}

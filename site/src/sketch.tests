@@ -1,4 +1,4 @@
-import test_tabs { css, open_tab }
+import test_tabs { BrowserTab, css, open_tab }
 import ./playing { Silence, send_and_skip }
 import ./speaker { Speaker }
 
@@ -14,4 +14,22 @@ test "a sketch has a line for every beat, and cuts a long note at each of its ow
   expect tab.count(css(".past .notches")) == 2
   cuts = [1, 3].map(nth => tab.attribute(css(".past rect:nth-of-type({nth}) + .notches"), "d"))
   expect cuts == ["M10 11v4", "M40 51v4M50 51v4"]
+}
+
+// Whether each number in a past call's sketch is written above its note or below it.
+fn sides(tab: BrowserTab, call: Int) -> Text {
+  sketch = ".past li:nth-child({call})"
+  notes = tab.bounding_boxes(css("{sketch} rect"))
+  numbers = tab.bounding_boxes(css("{sketch} text"))
+  List
+    .filled_by(notes.size, i => if numbers[i].y < notes[i].y { "above" } else { "below" })
+    .join(" ")
+}
+
+test "a number goes below its note only where it would touch its neighbors" {
+  set_time_limit(120s)
+  tab = open_tab("/?evening=17")
+  for call in ["11 12 11", "11 12- 11", "7 8 7", "4 12 4"] { send_and_skip(tab, call) }
+  expect sides(tab, 1) == "above below above"
+  for call in 2..=4 { expect sides(tab, call) == "above above above" }
 }
