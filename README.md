@@ -97,6 +97,8 @@ dropped without a notice, and what was ruled out stays so.
 - If two tabs save within a few milliseconds of each other, one's save may be lost.
 - Another tab can show a star that a hint then takes back.
 - Enter presses the button that was last clicked, even "Reveal".
+- Escape doesn't skip ahead while a tooltip shows. It takes a second press.
+- Dragging a held note to the right can shorten it.
 - High-contrast themes hide the rungs and the notes' lengths.
 - The note keys are places on a QWERTY keyboard.
 
