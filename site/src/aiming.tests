@@ -1,7 +1,9 @@
 // A press takes no hint, and adds or changes no note, that the player didn't aim at.
 import test_tabs { BoundingBox, BrowserTab, css, open_blank_tab, wait }
 import ./evening { Alp }
-import ./playing { Silence, blow, guess, on_ladder, send, send_and_skip }
+import ./playing {
+  Silence, blow, clear_by_keys, guess, on_ladder, send, send_and_skip, send_and_skip_by_keys,
+}
 import ./speaker { Speaker }
 
 with test_tabs, Speaker = Silence {}
@@ -133,7 +135,7 @@ test "a first note stays on its rung, and the pad stays under the finger" {
   tab.finger_up()
   expect on_ladder(tab) == "8"
   for pause in [0s, 1s] {
-    tab.press_in(css("#ladder"), "shift+backspace")
+    clear_by_keys(tab)
     for _ in 0..3 {
       tab.finger_down(css("main"), 30.0, y)
       tab.finger_up()
@@ -179,8 +181,7 @@ test "the ladder and its buttons never move during an evening, nor a hint during
   tab.press_in("Vreni’s answer 1", "enter")
   tab.press_in("Hint about Vreni", "enter")
   expect tab.bounding_boxes(controls) == places
-  tab.press_in(css("#ladder"), "shift+backspace")
-  for key in ["l", "d", "s", "a", "enter", "escape"] { tab.press(key) }
+  send_and_skip_by_keys(tab, "12 6 5 4")
   expect tab.is_visible("You lit the whole range") and tab.bounding_boxes(controls) == places
 }
 

@@ -1,6 +1,5 @@
-import test_tabs { BrowserTab, css, open_tab, wait }
-import ./evening { Alp }
-import ./playing { Silence, blow, lit_peaks, on_ladder }
+import test_tabs { css, open_tab, wait }
+import ./playing { Silence, answer_counts, blow, lit_peaks, on_ladder, send_and_skip }
 import ./speaker { Speaker }
 
 with test_tabs, Speaker = Silence {}
@@ -8,10 +7,6 @@ with test_tabs, Speaker = Silence {}
 // Each call starts the valley sounding, and anything that cuts one short silences it.
 fn valley_changes() -> Int {
   Speaker.play.calls.count(play => play.args.channel == :valley)
-}
-
-fn answer_counts(tab: BrowserTab) -> List<Int> {
-  Alp.all.map(alp => tab.count(css(".alp-{alp.name} .tile")))
 }
 
 test "a second call can't rob the player of a win's peaks, its answers or its chord" {
@@ -95,7 +90,7 @@ test "the wait is ended by skipping, a reload, another evening, or another tab's
 
 test "the player can go on with everything else during the wait, and none of it ends the wait" {
   (tab, other) = (open_tab("/"), open_tab("/?evening=2"))
-  playing.send_and_skip(tab, "4 4 4")
+  send_and_skip(tab, "4 4 4")
   playing.send(tab, "4 10 8")
   tab.click("Hint about Ueli")
   tab.click("Ladina’s answer 1")

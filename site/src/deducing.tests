@@ -4,8 +4,8 @@
 import test_tabs { BrowserTab, css, open_tab, wait }
 import ./evening { Evening, EveningNumber, Herder }
 import ./horn { Phrase }
-import ./notation { phrase }
-import ./playing { Silence, evidence, lit_peaks, row }
+import ./notation { phrase, written }
+import ./playing { Silence, evidence, lit_peaks, row, send_by_keys, skip_by_keys, type_call }
 import ./repertoire { answers_of }
 import ./speaker { Speaker }
 import ./taste { Taste }
@@ -76,13 +76,7 @@ fn Model.pass(edit self, ms: Int) {
 }
 
 fn Model.send(edit self, tab: BrowserTab, call: Phrase) {
-  tab.press_in(css("#ladder"), "shift+backspace")
-  for note in call {
-    tab.press(["a", "s", "d", "f", "g", "h", "j", "k", "l"][note.harmonic - 4])
-    for _ in 1..note.beats { tab.press("shift+right") }
-  }
-
-  tab.press("enter")
+  send_by_keys(tab, written(call))
   @ladder = call
   if @pages.any(page => page.is_awaited) { return }
   @calls.push(call)
@@ -194,7 +188,7 @@ fn play_out(night: EveningNumber, steps: [Step]) {
   evening = Evening(night)
   pages = evening.herders.map(herder => Page { herder })
   var model = Model { evening, pages, ladder: phrase("4 4 4") }
-  for key in ["a", "a", "a"] { tab.press(key) }
+  type_call(tab, "4 4 4")
   for step in steps {
     match step {
       :guess(who, which) | :cross(who, which) => {
@@ -212,7 +206,7 @@ fn play_out(night: EveningNumber, steps: [Step]) {
       :call(call) => model.send(tab, call)
       :win => model.send(tab, evening.hidden)
       :listen(seconds) => wait(1s * seconds)
-      :skip => tab.press_in(css("#ladder"), "escape")
+      :skip => skip_by_keys(tab)
       :reload => tab.reload()
     }
 

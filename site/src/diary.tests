@@ -1,5 +1,5 @@
 import test_tabs { BrowserTab, css, open_blank_tab, open_tab }
-import ./playing { Silence, blow, on_ladder, send_and_skip }
+import ./playing { Silence, blow, on_ladder, send_and_skip, send_by_keys }
 import ./speaker { Speaker }
 
 with test_tabs, Speaker = Silence {}
@@ -118,7 +118,7 @@ test "however evenings are damaged, the rest are kept exactly and the lost are n
 
   // A call on some other evening saves all that the page has kept.
   tab.visit("/?evening=9")
-  for key in ["a", "a", "a", "enter"] { tab.press(key) }
+  send_by_keys(tab, "4 4 4")
   note = `{"harmonic":4,"beats":1}`
   called = "[9,\{\"calls\":[[{note},{note},{note}]],\"hints\":[]\}]"
   expect saved(tab, "alphorn") == diary_of(9, whole + [called])

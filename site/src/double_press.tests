@@ -1,6 +1,8 @@
 // A double click or a double tap does just what one press does, unless it begins on the ladder.
 import test_tabs { BrowserTab, css, open_blank_tab, wait }
-import ./playing { Silence, blow, old_entry, on_ladder, open_calendar, send_and_skip }
+import ./playing {
+  Silence, blow, clear_by_keys, old_entry, on_ladder, open_calendar, send_and_skip,
+}
 import ./speaker { Speaker }
 
 with test_tabs, Speaker = Silence {}
@@ -124,7 +126,7 @@ test "a press on the ladder counts if it's a moment after a day's, or somewhere 
   press_at(tab, pointer, x, y)
   press_at(tab, pointer, x, y + 64.0)
   expect tab.count(css(".bar")) == 1
-  tab.press_in(css("#ladder"), "shift+backspace")
+  clear_by_keys(tab)
   wait(600ms)
   press_at(tab, pointer, x, y)
   expect tab.count(css(".bar")) == 1

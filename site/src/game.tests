@@ -3,7 +3,9 @@
 import test_tabs { BrowserTab, css, open_tab, wait }
 import ./evening { Herder }
 import ./notation { phrase }
-import ./playing { Silence, figures, labeled_best, lit_peaks }
+import ./playing {
+  Silence, answer_counts, clear_by_keys, figures, hold_key, labeled_best, lit_peaks, skip_by_keys,
+}
 import ./repertoire { answers_of }
 
 with test_tabs, Speaker = Silence {}
@@ -96,13 +98,13 @@ fn Model.screen(self, answers: [Phrase], ms_ago: Int) -> Screen {
   }
 }
 
-fn read_screen(tab: BrowserTab, herders: [Herder]) -> Screen {
+fn read_screen(tab: BrowserTab) -> Screen {
   Screen {
     peaks: lit_peaks(tab),
     beacons: tab.count(css(".beacon")),
     verdicts: tab.texts(css(".verdict")),
     answering: Alp.all.filter(alp => tab.count(css(".alp-{alp.name} .bubble")) == 1),
-    answers_noted: herders.map(herder => tab.count(css(".alp-{herder.alp.name} .tile"))),
+    answers_noted: answer_counts(tab),
     admirers: tab.texts(css(".admirers")),
     labeled_best: labeled_best(tab),
     figures: figures(tab),
@@ -114,7 +116,7 @@ fn read_screen(tab: BrowserTab, herders: [Herder]) -> Screen {
 
 fn Model.expect_on(self, tab: BrowserTab) {
   answers = @evening.herders.map(herder => @answer(herder))
-  shown = read_screen(tab, @evening.herders)
+  shown = read_screen(tab)
 
   // The page shows the moment of its latest frame.
   moments = List.filled_by(frame_ms + 1, ms_ago => @screen(answers, ms_ago))
@@ -131,16 +133,9 @@ fn Model.pass(edit self, ms: Int) {
   @ms_since_call += ms
 }
 
-// Clicks would move these tests to Chromium, which is many times slower.
 fn Model.shape(edit self, tab: BrowserTab, call: Phrase) {
-  tab.press_in(css("#ladder"), "shift+backspace")
-  for note in call {
-    key = ["a", "s", "d", "f", "g", "h", "j", "k", "l"][note.harmonic - 4]
-    tab.key_down(key)
-    if note.beats > 1 { @pass(360 * note.beats - 300) }
-    tab.key_up(key)
-  }
-
+  clear_by_keys(tab)
+  for note in call { @ms_since_call += hold_key(tab, note).ms() }
   @ladder = call
 }
 
@@ -184,7 +179,7 @@ fn play_out(evening_number: EveningNumber, first: Phrase, steps: [Step]) {
       :send_again => {}
       :listen(seconds) => model.pass(1000 * seconds)
       :skip_ahead => if tab.count(css(".skip")) == 1 { tab.press_in(css(".skip"), "enter") }
-      :escape => tab.press_in(css("#ladder"), "escape")
+      :escape => skip_by_keys(tab)
       :reload => tab.reload()
     }
 

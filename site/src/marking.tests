@@ -1,5 +1,7 @@
 import test_tabs { css, open_blank_tab, open_tab }
-import ./playing { Silence, blow, guess, on_card, press_on_card, row, send, send_and_skip }
+import ./playing {
+  Silence, blow, guess, on_card, press_on_card, row, send, send_and_skip, skip_by_keys,
+}
 import ./speaker { Speaker }
 
 with test_tabs, Speaker = Silence {}
@@ -58,7 +60,7 @@ test "marks can be changed while a winning call crosses, and not once it has" {
   tab = open_tab("/")
   send(tab, "4 10 8--")
   press_on_card(tab, "Ueli", "Cross off {arch}")
-  tab.press_in(css("#ladder"), "escape")
+  skip_by_keys(tab)
   press_on_card(tab, "Ueli", "Restore {arch}")
   expect on_card(tab, "Ueli", "crossed") == [arch]
   tab.press("a")

@@ -1,13 +1,9 @@
-import test_tabs { BrowserTab, css, open_tab, wait }
+import test_tabs { css, open_tab, wait }
 import ./notation { notes }
-import ./playing { Silence, on_ladder, send, send_and_skip }
+import ./playing { Silence, answer_counts, on_ladder, send, send_and_skip }
 import ./speaker { Speaker }
 
 with test_tabs, Speaker = Silence {}
-
-fn answer_counts(tab: BrowserTab) -> List<Int> {
-  ["vreni", "ueli", "ladina"].map(name => tab.count(css(".alp-{name} .tile")))
-}
 
 test "verdicts and answers are noted only once they arrive" {
   tab = open_tab("/")

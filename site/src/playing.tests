@@ -1,6 +1,7 @@
 // Steps and questions that the page tests share.
 import test_tabs { BrowserTab, css, open_blank_tab, wait }
 import ./evening { Alp }
+import ./horn { Note }
 import ./notation { notes }
 import ./score { Tone }
 import ./speaker { Channel, Speaker }
@@ -45,6 +46,50 @@ pub fn send_and_skip(tab: BrowserTab, call: Str) {
   tab.click("Skip ahead")
 }
 
+// A test that keeps to the keys can stay in the simulated browser. Clicks would move it to
+// Chromium, which is many times slower.
+fn key_for(note: Note) -> Text {
+  ["a", "s", "d", "f", "g", "h", "j", "k", "l"][note.harmonic - 4]
+}
+
+// Blows a note by holding its key, and gives the time that this took.
+pub fn hold_key(tab: BrowserTab, note: Note) -> ignorable Duration {
+  time = 360ms * note.beats - 300ms
+  tab.key_down(key_for(note))
+  wait(time)
+  tab.key_up(key_for(note))
+  time
+}
+
+pub fn clear_by_keys(tab: BrowserTab) { tab.press_in(css("#ladder"), "shift+backspace") }
+
+pub fn skip_by_keys(tab: BrowserTab) { tab.press_in(css("#ladder"), "escape") }
+
+// Puts a new call on the ladder, and lets no time pass.
+pub fn type_call(tab: BrowserTab, call: Str) {
+  clear_by_keys(tab)
+  for note in notes(call) {
+    tab.press(key_for(note))
+    for _ in 1..note.beats { tab.press("shift+right") }
+  }
+}
+
+// These two are like `send` and `send_and_skip`, but let no time pass.
+pub fn send_by_keys(tab: BrowserTab, call: Str) {
+  type_call(tab, call)
+  tab.press("enter")
+}
+
+pub fn send_and_skip_by_keys(tab: BrowserTab, call: Str) {
+  send_by_keys(tab, call)
+  tab.press("escape")
+}
+
+// How many answers are noted in each herder's row.
+pub fn answer_counts(tab: BrowserTab) -> List<Int> {
+  Alp.all[..tab.count(css(".entry"))].map(alp => tab.count(css(".alp-{alp.name} .tile")))
+}
+
 // The herders whose mountains are drawn alight.
 pub fn lit_peaks(tab: BrowserTab) -> List<Alp> {
   Alp.all.filter(alp => tab.count(css(".peak.lit[data-alp={alp.name}]")) == 1)
@@ -57,6 +102,11 @@ pub fn labeled_best(tab: BrowserTab) -> List<Text> {
 
 pub fn open_calendar(tab: BrowserTab) {
   tab.press_in(css("main > header button[aria-haspopup]"), "enter")
+}
+
+pub fn go_to(tab: BrowserTab, night: Int) {
+  open_calendar(tab)
+  tab.press_in(css(".evenings button:nth-child({night})"), "enter")
 }
 
 // The open calendar's days that have a figure, as in "17 3/5".

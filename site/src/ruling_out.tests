@@ -2,6 +2,7 @@
 import test_tabs { BrowserTab, css, open_blank_tab, open_tab, wait }
 import ./playing {
   Silence, evidence, guess, lit_peaks, on_card, press_on_card, row, send, send_and_skip,
+  skip_by_keys,
 }
 import ./speaker { Speaker }
 
@@ -40,8 +41,6 @@ fn send_with_four_guesses() -> BrowserTab {
   tab
 }
 
-fn skip(tab: BrowserTab) { tab.press_in(css("#ladder"), "escape") }
-
 test "a guess is ruled out when the herder's answer arrives, and a right one looks like any other" {
   set_time_limit(120s)
   tab = send_with_four_guesses()
@@ -62,7 +61,7 @@ test "a guess is ruled out when the herder's answer arrives, and a right one loo
 
 test "every taste that has gone with a call is tested against the whole card, and no other is" {
   tab = send_with_four_guesses()
-  skip(tab)
+  skip_by_keys(tab)
   guess(tab, "Ueli", :high_last)
   guess(tab, "Ladina", :all_even)
   expect reasons(tab, "Ladina") == []
@@ -71,7 +70,7 @@ test "every taste that has gone with a call is tested against the whole card, an
   // Ladina's first answer is on her card already.
   expect row(tab, :ladina) == ["Ruled out: only even-numbered harmonics"]
   expect reasons(tab, "Ueli") == []
-  skip(tab)
+  skip_by_keys(tab)
   if each(false, true) { tab.reload() }
   expect reasons(tab, "Ladina")
     == ["only even-numbered harmonics: Ruled out by answer 1, which lacks it"]
@@ -86,7 +85,7 @@ test "every taste that has gone with a call is tested against the whole card, an
 test "a ruled-out taste can't be marked or sent again, and the row says so until another is picked" {
   tab = send_with_four_guesses()
   press_on_card(tab, "Sepp", "Cross off just 3 notes")
-  skip(tab)
+  skip_by_keys(tab)
   expect on_card(tab, "Sepp", "crossed") == [] and reasons(tab, "Sepp") == [sepps_count]
   guess(tab, "Sepp", :few_notes)
   expect row(tab, :sepp) == []
@@ -115,7 +114,7 @@ test "a lit call rules out a taste that it lacks, and a hint rules out nothing" 
 
 test "what's ruled out outlasts damage to the marks" {
   tab = send_with_four_guesses()
-  skip(tab)
+  skip_by_keys(tab)
   other = open_tab("/?evening=17")
   press_on_card(tab, "Ladina", "Cross off {arch}")
   expect on_card(other, "Ladina", "crossed") == [arch]

@@ -1,30 +1,13 @@
 // While there's room, whatever is played in any tab is saved.
 import test_tabs { BrowserTab, css, open_tab }
-import ./notation { notes }
-import ./playing { Silence, figures, guess, old_entry, on_ladder, open_calendar, open_old_diary }
+import ./playing {
+  Silence, figures, go_to, guess, old_entry, on_ladder, open_old_diary, send_and_skip_by_keys,
+  send_by_keys, type_call,
+}
 import ./speaker { Speaker }
 import ./taste { Taste }
 
 with test_tabs, Speaker = Silence {}
-
-// Clicks would move these tests to Chromium, which is many times slower.
-fn shape(tab: BrowserTab, call: Str) {
-  tab.press_in(css("#ladder"), "shift+backspace")
-  for note in notes(call) {
-    tab.press(["a", "s", "d", "f", "g", "h", "j", "k", "l"][note.harmonic - 4])
-  }
-}
-
-fn send(tab: BrowserTab, call: Str) {
-  shape(tab, call)
-  tab.press("enter")
-  tab.press("escape")
-}
-
-fn go_to(tab: BrowserTab, night: Int) {
-  open_calendar(tab)
-  tab.press_in(css(".evenings button:nth-child({night})"), "enter")
-}
 
 fn past_calls(tab: BrowserTab) -> List<Text> {
   List.filled_by(tab.count(css(".past li")), index => {
@@ -38,16 +21,16 @@ test "a tab that once failed to save shows another's play, and saves its own bes
   set_time_limit(120s)
   one = open_tab("/?evening=17")
   one.set_storage_full(true)
-  send(one, "4 10 8")
+  send_and_skip_by_keys(one, "4 10 8")
   expect one.is_visible(failure)
   one.set_storage_full(false)
   one.press_in("Dismiss", "enter")
-  send(open_tab("/?evening=2"), "12 4 8")
+  send_and_skip_by_keys(open_tab("/?evening=2"), "12 4 8")
   expect figures(one) == ["2 3/4", "17 2/5"]
 
-  send(one, "12 6 5 4")
+  send_and_skip_by_keys(one, "12 6 5 4")
   go_to(one, 18)
-  send(one, "7 7 7")
+  send_and_skip_by_keys(one, "7 7 7")
   one.reload()
   expect past_calls(one) == ["7 7 7"]
   go_to(one, 17)
@@ -59,10 +42,10 @@ test "a tab that once failed to save shows another's play, and saves its own bes
 test "a tab that once failed to save a ladder saves it beside another tab's" {
   one = open_tab("/?evening=17")
   one.set_storage_full(true)
-  shape(one, "4 5 6")
+  type_call(one, "4 5 6")
   one.set_storage_full(false)
-  shape(open_tab("/?evening=2"), "7 8 9")
-  shape(one, "10 11 12")
+  type_call(open_tab("/?evening=2"), "7 8 9")
+  type_call(one, "10 11 12")
   one.reload()
   expect on_ladder(one) == "10, 11, 12"
   go_to(one, 2)
@@ -101,7 +84,7 @@ table Player | call: Str | liking: Taste {
 fn Night.play(edit self, tab: BrowserTab, player: Player, deed: Deed) {
   match deed {
     :call => {
-      send(tab, player.call)
+      send_and_skip_by_keys(tab, player.call)
 
       // The calls that were saved come first.
       @calls.insert(1, player.call)
@@ -110,7 +93,7 @@ fn Night.play(edit self, tab: BrowserTab, player: Player, deed: Deed) {
       tab.press_in("Hint about Vreni", "enter")
       @is_hinted = true
     }
-    :shape => shape(tab, player.call)
+    :shape => type_call(tab, player.call)
     :mark_vreni => {
       guess(tab, "Vreni", player.liking)
       @vreni = ["Guess: {player.liking.wish}"]
@@ -163,9 +146,9 @@ test "an unsaved win keeps its guesses, and follows the calls that another tab h
   one = open_tab("/?evening=3")
   one.set_storage_full(true)
   guess(one, "Odile", :arch)
-  send(one, "4 11 5")
+  send_and_skip_by_keys(one, "4 11 5")
   one.set_storage_full(false)
-  send(open_tab("/?evening=3"), "7 7 7")
+  send_and_skip_by_keys(open_tab("/?evening=3"), "7 7 7")
   one.reload()
   expect past_calls(one) == ["7 7 7", "4 11 5"] and one.texts(css(".naming-right")).size == 1
   expect one.is_visible("In 2 calls and with no hints, before nightfall.")
@@ -174,21 +157,20 @@ test "an unsaved win keeps its guesses, and follows the calls that another tab h
 test "another tab's call ends the wait for an unsaved one only if it's on the same evening" {
   one = open_tab("/?evening=1")
   one.set_storage_full(true)
-  shape(one, "5 5 5")
-  one.press("enter")
+  send_by_keys(one, "5 5 5")
   one.set_storage_full(false)
   night = each(1, 2)
-  send(open_tab("/?evening={night}"), "6 6 6")
+  send_and_skip_by_keys(open_tab("/?evening={night}"), "6 6 6")
   expect one.is_visible("Skip ahead") == (night == 2)
 }
 
 test "the evening last called on opens, whichever tab's call was saved last" {
   one = open_tab("/?evening=17")
   one.set_storage_full(true)
-  send(one, "5 5 5")
+  send_and_skip_by_keys(one, "5 5 5")
   one.set_storage_full(false)
   is_overtaken = each(true, false)
-  if is_overtaken { send(open_tab("/?evening=2"), "6 6 6") }
+  if is_overtaken { send_and_skip_by_keys(open_tab("/?evening=2"), "6 6 6") }
   one.press_in("Hint about Vreni", "enter")
   expect not one.is_visible(failure)
   expect open_tab("/").is_visible(if is_overtaken { "Evening 2" } else { "Evening 17" })
@@ -197,12 +179,12 @@ test "the evening last called on opens, whichever tab's call was saved last" {
 test "unsaved play is added to a diary that the tab hasn't heard of, even a damaged one" {
   one = open_begun()
   one.set_storage_full(true)
-  send(one, "5 5 5")
+  send_and_skip_by_keys(one, "5 5 5")
   one.set_storage_full(false)
   damage = each("", ",[9,3]")
   text = "\{\"sittings\":[{old_entry(1, ["4 4 4", "6 6 6"], "")}{damage}]\}"
   one.store(:local, "alphorn", text, is_heard: false)
-  send(one, "7 7 7")
+  send_and_skip_by_keys(one, "7 7 7")
   one.reload()
   expect past_calls(one) == ["4 4 4", "6 6 6", "5 5 5", "7 7 7"]
   expect (one.stored(:local, "alphorn.unread") == text) == (damage != "")
@@ -213,11 +195,11 @@ test "three tabs that all failed to save keep one another's calls" {
   tabs = [open_begun(), open_tab("/?evening=1"), open_tab("/?evening=1")]
   for index, tab in tabs {
     tab.set_storage_full(true)
-    send(tab, "{5 + index} 4 4")
+    send_and_skip_by_keys(tab, "{5 + index} 4 4")
   }
 
   for tab in tabs { tab.set_storage_full(false) }
-  for index, tab in tabs { send(tab, "{5 + index} 9 9") }
+  for index, tab in tabs { send_and_skip_by_keys(tab, "{5 + index} 9 9") }
   for tab in tabs {
     expect past_calls(tab) == ["4 4 4", "5 4 4", "5 9 9", "6 4 4", "6 9 9", "7 4 4", "7 9 9"]
   }
@@ -241,13 +223,13 @@ fn outcome(tab: BrowserTab) -> (List<Text>, List<Text>) {
 
 test "unsaved hints are added to another tab's, and one that both took counts once" {
   one = open_tab("/?evening=17")
-  send(one, "4 10 8")
+  send_and_skip_by_keys(one, "4 10 8")
   one.set_storage_full(true)
   for hint in ["Hint about Vreni", "Reveal Vreni’s taste"] { one.press_in(hint, "enter") }
   one.set_storage_full(false)
   other = open_tab("/?evening=17")
   for hint in ["Hint about Vreni", "Hint about Ueli"] { other.press_in(hint, "enter") }
-  send(one, "12 6 5 4")
+  send_and_skip_by_keys(one, "12 6 5 4")
   one.reload()
   expect outcome(one)
     == (["In 2 calls and with 3 hints, before nightfall."], ["Earned: before nightfall"])
@@ -257,11 +239,11 @@ test "an unsaved win loses its star for daylight if another tab saves seven miss
   set_time_limit(120s)
   one = open_tab("/?evening=17")
   one.set_storage_full(true)
-  send(one, "12 6 5 4")
+  send_and_skip_by_keys(one, "12 6 5 4")
   expect one.count(css(".outcome .earned")) == 2
   one.set_storage_full(false)
   other = open_tab("/?evening=17")
-  for _ in 0..7 { send(other, "7 7 7") }
+  for _ in 0..7 { send_and_skip_by_keys(other, "7 7 7") }
   by_starlight = outcome(one)
   expect by_starlight == (["In 8 calls and with no hints, by starlight."], ["Earned: no hints"])
   one.reload()

@@ -1,5 +1,5 @@
-import test_tabs { BrowserTab, css, open_tab, wait }
-import ./playing { Silence, on_ladder }
+import test_tabs { css, open_tab, wait }
+import ./playing { Silence, go_to, hold_key, on_ladder }
 
 with test_tabs, Speaker = Silence {}
 
@@ -38,11 +38,6 @@ table Command | keys: Str {
 
 type Steps = List<Step> where it.size <= 10
 
-fn go_to(tab: BrowserTab, night: Night) {
-  tab.press_in(css("main > header [aria-haspopup=dialog]"), "enter")
-  tab.press_in(css(".evenings button:nth-child({night})"), "enter")
-}
-
 // This compares the page only with itself, so it has no need to know what each edit does.
 test "however an evening is left, its ladder is the same on coming back" (steps: Steps) {
   set_time_limit(120s)
@@ -52,12 +47,7 @@ test "however an evening is left, its ladder is the same on coming back" (steps:
   for step in steps + [:reopen, :go_to(2), :go_to(1)] {
     tab.set_frame_rate(2)
     match step {
-      :hold(harmonic, beats) => {
-        key = ["a", "s", "d", "f", "g", "h", "j", "k", "l"][harmonic - 4]
-        tab.key_down(key)
-        wait(360ms * beats - 300ms)
-        tab.key_up(key)
-      }
+      :hold(harmonic, beats) => hold_key(tab, Note { harmonic, beats })
       :command(command) => tab.press_in(css("#ladder"), command.keys)
       :take_up_first_call => if tab.count(css(".past")) == 1 {
         tab.press_in("Take up call 1", "enter")

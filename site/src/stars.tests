@@ -1,5 +1,8 @@
 import test_tabs { BrowserTab, css, open_tab, wait }
-import ./playing { Silence, evidence, guess, old_entry, open_old_diary, send, send_and_skip }
+import ./playing {
+  Silence, evidence, guess, old_entry, open_calendar, open_old_diary, send, send_and_skip,
+  skip_by_keys,
+}
 import ./speaker { Speaker }
 
 with test_tabs, Speaker = Silence {}
@@ -14,7 +17,7 @@ fn namings(tab: BrowserTab) -> List<Text> {
 
 // The calendar's total, and the stars that it draws on each of these evenings.
 fn on_calendar(tab: BrowserTab, nights: [Int]) -> (Text, List<Int>) {
-  tab.press_in(css("main > header button[aria-haspopup]"), "enter")
+  open_calendar(tab)
   total = tab.texts(css(".total")).join("")
   drawn = nights.map(night => tab.count(css(".evenings button:nth-child({night}) .earned")))
   tab.press("escape")
@@ -68,7 +71,7 @@ test "only the first winning call can name the tastes, and not one before or aft
   guess(tab, "Ladina", :arch)
   send(tab, "4 10 8--")
   guess(tab, "Ladina", :arch)
-  tab.press_in(css("#ladder"), "escape")
+  skip_by_keys(tab)
   send_and_skip(tab, "4 10 8--")
   expect earned(tab) == ["before nightfall", "no hints"]
   expect namings(tab) == ["right", "right", "missing"]
