@@ -1,22 +1,13 @@
 // A press takes no hint, and adds or changes no note, that the player didn't aim at.
-import test_tabs { BoundingBox, BrowserTab, css, open_blank_tab, wait }
+import test_tabs { BoundingBox, BrowserTab, css, wait }
 import ./evening { Alp }
 import ./playing {
   Silence, blow, clear_by_keys, guess, on_ladder, send, send_and_skip, send_and_skip_by_keys,
 }
+import ./pointing { open_with, spot_of }
 import ./speaker { Speaker }
 
 with test_tabs, Speaker = Silence {}
-
-fn open_by_touch(night: Int, width: Int, height: Int) -> BrowserTab {
-  tab = open_blank_tab()
-  tab.add_touch_screen()
-  tab.resize(width, height)
-  tab.visit("/?evening={night}")
-  tab.set_reduced_motion(true)
-  tab.set_frame_rate(2)
-  tab
-}
 
 // Taps this many pixels right of an element's middle, and below it.
 fn tap_off_middle(tab: BrowserTab, target: Str, right: F64, down: F64) {
@@ -27,7 +18,7 @@ fn tap_off_middle(tab: BrowserTab, target: Str, right: F64, down: F64) {
 
 test "a tap on met or unmet takes no hint" {
   set_time_limit(240s)
-  tab = open_by_touch(17, each(360, 390, 430, 768), 800)
+  tab = open_with(:finger, 17, each(360, 390, 430, 768))
   send_and_skip(tab, "4 10 8")
   for alp in Alp.all { guess(tab, alp.herder, :bowl) }
   for alp in Alp.all {
@@ -42,7 +33,7 @@ test "a tap on met or unmet takes no hint" {
 }
 
 test "a tap on Hint takes it" {
-  tab = open_by_touch(17, 390, 800)
+  tab = open_with(:finger, 17, 390)
   send_and_skip(tab, "4 10 8")
   tab.tap("Hint about Vreni")
   expect tab.texts(css(".alp-vreni .about")) == ["Listens to how a call begins"]
@@ -76,7 +67,7 @@ fn tap_all_over(tab: BrowserTab, target: Str) {
 // The window is tall enough for the whole page. Ueli's row has others above it and below it.
 test "a tap on anything that isn't a control takes no hint, plays nothing and changes no note" {
   set_time_limit(240s)
-  tab = open_by_touch(17, each(320, 768, 1180), 1600)
+  tab = open_with(:finger, 17, each(320, 768, 1180), height: 1600)
   blow(tab, "4 10")
   tap_all_over(tab, css(".breath, .panel:has(#ladder) h2, .panel .row :disabled"))
   expect on_ladder(tab) == "4, 10"
@@ -93,7 +84,7 @@ test "a tap on anything that isn't a control takes no hint, plays nothing and ch
 
 test "a tap well off the middle of Hint still takes it, with a label beside it" {
   set_time_limit(240s)
-  tab = open_by_touch(17, each(360, 1180), 1600)
+  tab = open_with(:finger, 17, each(360, 1180), height: 1600)
   send_and_skip(tab, "4 10 8")
   offsets = [(-14.0, 0.0), (14.0, 0.0), (0.0, -10.0), (0.0, 8.0), (12.0, 8.0)]
   for index, alp in Alp.all {
@@ -106,7 +97,7 @@ test "a tap well off the middle of Hint still takes it, with a label beside it" 
 
 test "a tap anywhere in a rung's first beat moves the first note there" {
   set_time_limit(240s)
-  tab = open_by_touch(17, 320, 800)
+  tab = open_with(:finger, 17, 320)
   blow(tab, "4 10")
   roll = tab.bounding_box(css(".roll"))
   cell = BoundingBox { ..roll, width: roll.width / 12.0, height: roll.height / 9.0 }
@@ -116,19 +107,10 @@ test "a tap anywhere in a rung's first beat moves the first note there" {
   }
 }
 
-// The middle of a rung's beat, counted from 1, in a page that isn't scrolled.
-fn spot_of(tab: BrowserTab, beat: Int, harmonic: Int) -> (F64, F64) {
-  roll = tab.bounding_box(css(".roll"))
-  (
-    roll.x + roll.width * (F64(beat) - 0.5) / 12.0,
-    roll.y + roll.height * (12.5 - F64(harmonic)) / 9.0,
-  )
-}
-
 test "a first note stays on its rung, and the pad stays under the finger" {
   set_time_limit(120s)
   (width, height) = each((320, 640), (360, 740))
-  tab = open_by_touch(17, width, height)
+  tab = open_with(:finger, 17, width, height: height)
   (x, y) = spot_of(tab, 1, 8)
   tab.finger_down(css("main"), x, y)
   tab.finger_move(css("main"), x + 1.0, y)
@@ -148,7 +130,7 @@ test "a first note stays on its rung, and the pad stays under the finger" {
 
 test "a note that's being touched when the win shows stays as it is" {
   set_time_limit(120s)
-  tab = open_by_touch(17, 390, 800)
+  tab = open_with(:finger, 17, 390)
   send(tab, "12 6 5 4")
   wait(7s)
   (x, y) = spot_of(tab, 2, 6)
@@ -163,7 +145,7 @@ test "a note that's being touched when the win shows stays as it is" {
 // The widths include both sides of each change in the layout.
 test "the ladder and its buttons never move during an evening, nor a hint during a call" {
   set_time_limit(240s)
-  tab = open_by_touch(17, each(320, 360, 390, 576, 577, 768, 992, 993, 1280), 1600)
+  tab = open_with(:finger, 17, each(320, 360, 390, 576, 577, 768, 992, 993, 1280), height: 1600)
   controls = css("#ladder, .panel .row button")
   places = tab.bounding_boxes(controls)
   for _ in 0..12 {
@@ -187,7 +169,7 @@ test "the ladder and its buttons never move during an evening, nor a hint during
 
 test "three taps on one spot of a pad blow that note, though the ladder's foot is out of sight" {
   set_time_limit(120s)
-  tab = open_by_touch(17, 375, 553)
+  tab = open_with(:finger, 17, 375, height: 553)
   (_, y) = spot_of(tab, 1, 11)
   for _ in 0..3 {
     page = tab.bounding_box(css("main"))
@@ -200,7 +182,7 @@ test "three taps on one spot of a pad blow that note, though the ladder's foot i
 
 test "a drag follows the finger alone, whatever moves the ladder meanwhile" {
   set_time_limit(120s)
-  tab = open_by_touch(17, 768, 1000)
+  tab = open_with(:finger, 17, 768, height: 1000)
   blow(tab, "4 6 8")
   (x, y) = spot_of(tab, 2, 6)
   tab.finger_down(css("main"), x, y)

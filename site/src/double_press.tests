@@ -1,23 +1,12 @@
 // A double click or a double tap does just what one press does, unless it begins on the ladder.
-import test_tabs { BrowserTab, css, open_blank_tab, wait }
+import test_tabs { BrowserTab, css, wait }
 import ./playing {
   Silence, blow, clear_by_keys, old_entry, on_ladder, open_calendar, send_and_skip,
 }
+import ./pointing { Pointer, open_with }
 import ./speaker { Speaker }
 
 with test_tabs, Speaker = Silence {}
-
-type Pointer = mouse | finger
-
-fn open_with(pointer: Pointer, width: Int, night: Int) -> BrowserTab {
-  tab = open_blank_tab()
-  if pointer == :finger { tab.add_touch_screen() }
-  tab.resize(width, 800)
-  tab.visit("/?evening={night}")
-  tab.set_reduced_motion(true)
-  tab.set_frame_rate(2)
-  tab
-}
 
 fn press_twice(tab: BrowserTab, pointer: Pointer, target: Str) {
   wait(1s)
@@ -53,7 +42,7 @@ fn press_at(tab: BrowserTab, pointer: Pointer, x: F64, y: F64, is_double: Bool =
 test "a double press on a day opens it with its ladder as it was" {
   set_time_limit(120s)
   (pointer, width) = each((Pointer.mouse, 1280), (Pointer.finger, 390))
-  tab = open_with(pointer, width, 72)
+  tab = open_with(pointer, 72, width)
   blow(tab, "4- 6- 8--- 5---")
   ladder = on_ladder(tab)
   tab.visit("/?evening=1")
@@ -67,7 +56,7 @@ test "a double press on a day opens it with its ladder as it was" {
 test "a double press on Next evening opens it with its ladder as it was" {
   set_time_limit(120s)
   pointer = each(Pointer.all)
-  tab = open_with(pointer, 390, 2)
+  tab = open_with(pointer, 2, 390)
   blow(tab, "12 4 8")
   tab.visit("/?evening=1")
   send_and_skip(tab, "4 10 8--")
@@ -113,15 +102,14 @@ test "whatever lies over the ladder, a double press on it does just what one doe
   set_time_limit(240s)
   (pointer, width, height) = each((Pointer.mouse, 1280, 800), (Pointer.finger, 390, 660))
   cover = each(covers)
-  tab = open_with(pointer, width, 1)
-  tab.resize(width, height)
+  tab = open_with(pointer, 1, width, height: height)
   expect after_pressing(tab, pointer, cover, true) == after_pressing(tab, pointer, cover, false)
 }
 
 test "a press on the ladder counts if it's a moment after a day's, or somewhere else" {
   set_time_limit(120s)
   (pointer, width) = each((Pointer.mouse, 1280), (Pointer.finger, 390))
-  tab = open_with(pointer, width, 1)
+  tab = open_with(pointer, 1, width)
   (x, y) = put_up(tab, :day(72))
   press_at(tab, pointer, x, y)
   press_at(tab, pointer, x, y + 64.0)
@@ -135,7 +123,7 @@ test "a press on the ladder counts if it's a moment after a day's, or somewhere 
 test "quick presses that begin on the ladder all count, even just after Clear" {
   set_time_limit(120s)
   pointer = each(Pointer.all)
-  tab = open_with(pointer, 390, 1)
+  tab = open_with(pointer, 1, 390)
   blow(tab, "9")
   (clear_x, clear_y) = middle_of(tab, "Clear")
   (pad_x, pad_y) = middle_of(tab, "Blow harmonic 4")

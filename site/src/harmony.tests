@@ -2,6 +2,7 @@ import test_tabs { BoundingBox, BrowserTab, css, open_tab, wait }
 import ./evening { Evening }
 import ./notation { written }
 import ./playing { Silence, lit_peaks, send, send_and_skip }
+import ./pointing { is_inside }
 import ./speaker { Speaker }
 
 with test_tabs, Speaker = Silence {}
@@ -140,13 +141,6 @@ test "nothing in the valley is covered, whatever the window's size and the eveni
       expect (width, height, collisions(tab)) == (width, height, [])
     }
   }
-}
-
-fn is_inside(inner: BoundingBox, outer: BoundingBox) -> Bool {
-  inner.x >= outer.x
-    and inner.y >= outer.y
-    and inner.x + inner.width <= outer.x + outer.width
-    and inner.y + inner.height <= outer.y + outer.height
 }
 
 test "the outcome lies in the valley, but on a narrow screen all but its heading is below the ladder" {

@@ -1,17 +1,13 @@
 import test_tabs { BrowserTab, css, open_blank_tab, open_tab, wait }
 import ./playing { Silence, blow, on_ladder }
+import ./pointing { spot_of }
 import ./speaker { Speaker }
 
 with test_tabs, Speaker = Silence {}
 
-// Points at the middle of a cell, counting beats from 1.
 fn point_at(tab: BrowserTab, beat: Int, harmonic: Int) {
-  roll = tab.bounding_box(css(".roll"))
-  tab.point_at(
-    css(".roll"),
-    roll.width * (F64(beat) - 0.5) / 12.0,
-    roll.height * (12.5 - F64(harmonic)) / 9.0,
-  )
+  (x, y) = spot_of(tab, beat, harmonic)
+  tab.point_at(css("main"), x, y)
 }
 
 fn drag_across(tab: BrowserTab, from: (Int, Int), to: (Int, Int)) {

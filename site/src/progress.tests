@@ -4,6 +4,7 @@ import ./playing {
   Silence, begun, blow, figures, guess, labeled_best, lit_peaks, old_entry, open_calendar,
   open_old_diary, send, send_and_skip,
 }
+import ./pointing { is_inside }
 import ./speaker { Speaker }
 
 with test_tabs, Speaker = Silence {}
@@ -108,11 +109,4 @@ test "a diary from before there were figures shows them, whole, on a laptop and 
     expect not tab.overflows_horizontally(css("dialog"))
     expect not tab.overflows_horizontally(css("html"))
   }
-}
-
-fn is_inside(inner: BoundingBox, outer: BoundingBox) -> Bool {
-  inner.x >= outer.x
-    and inner.y >= outer.y
-    and inner.x + inner.width <= outer.x + outer.width
-    and inner.y + inner.height <= outer.y + outer.height
 }
