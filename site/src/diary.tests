@@ -1,5 +1,6 @@
 import test_tabs { BrowserTab, css, open_blank_tab, open_tab }
-import ./playing { Silence, blow, on_ladder, send_and_skip, send_by_keys }
+import ./diary_text { diary_of, entry_text }
+import ./playing { Silence, blow, on_ladder, open_saved, send_and_skip, send_by_keys }
 import ./speaker { Speaker }
 
 with test_tabs, Speaker = Silence {}
@@ -42,9 +43,7 @@ test "a damaged note loses its own evening and no other, and the player is told 
 }
 
 test "a diary that has no evenings in it starts the summer over, with a notice to dismiss" {
-  tab = open_blank_tab()
-  tab.store(:local, "alphorn", "oops")
-  tab.visit("/")
+  tab = open_saved("oops")
   expect notices(tab) == ["Your saved summer couldn’t be read, so it starts over."]
   tab.click("Dismiss")
   send_and_skip(tab, "4 10 8--")
@@ -85,12 +84,7 @@ table Harm         | from: Str      | to: Str {
 
 // The last note tells the evenings apart.
 fn entry(night: Int) -> Text {
-  held = `{"harmonic":7,"beats":4},{"harmonic":8,"beats":4},{"harmonic":9,"beats":2}`
-  "[{night},\{\"calls\":[[{held},\{\"harmonic\":{4 + night},\"beats\":1\}]],\"hints\":[\"ueli\"]\}]"
-}
-
-fn diary_of(last_played: Int, entries: [Text]) -> Text {
-  "\{\"last_played\":{last_played},\"sittings\":[{entries.join(",")}]\}"
+  entry_text(night, ["7--- 8--- 9- {4 + night}"], hints: ["ueli"])
 }
 
 data Night { harm: Harm? }
@@ -109,9 +103,7 @@ test "however evenings are damaged, the rest are kept exactly and the lost are n
   }
 
   last_played = last % nights.size + 1
-  tab = open_blank_tab()
-  tab.store(:local, "alphorn", diary_of(last_played, all))
-  tab.visit("/")
+  tab = open_saved(diary_of(all, last_played: last_played))
   expect tab.is_visible("Evening {if lost.has(last_played) { 1 } else { last_played }}")
   named = notices(tab).join(" ").replace(",", "").words().list().filter_map(word => word.to_int())
   expect named == lost and notices(tab).size == min(lost.size, 1)
@@ -119,23 +111,22 @@ test "however evenings are damaged, the rest are kept exactly and the lost are n
   // A call on some other evening saves all that the page has kept.
   tab.visit("/?evening=9")
   send_by_keys(tab, "4 4 4")
-  note = `{"harmonic":4,"beats":1}`
-  called = "[9,\{\"calls\":[[{note},{note},{note}]],\"hints\":[]\}]"
-  expect saved(tab, "alphorn") == diary_of(9, whole + [called])
+  called = entry_text(9, ["4 4 4"])
+  expect saved(tab, "alphorn") == diary_of(whole + [called], last_played: 9)
   expect tab.stored(:local, "alphorn.unread")
-    == if lost.is_empty() { none } else { some(diary_of(last_played, all)) }
+    == if lost.is_empty() { none } else { some(diary_of(all, last_played: last_played)) }
   tab.reload()
   expect notices(tab) == []
 }
 
 test "damage that comes while the page is open costs nothing that it knew, or that can be read" {
-  tab = open_blank_tab()
-  tab.store(:local, "alphorn", diary_of(1, [entry(1), entry(2)]))
-  tab.visit("/")
+  tab = open_saved(diary_of([entry(1), entry(2)], last_played: 1))
 
   // The page never hears of evenings 3 and 4 until they come with the damage.
-  damaged =
-    diary_of(4, [entry(1), entry(2).replace("7", "13"), entry(3), entry(4).replace("7", "13")])
+  damaged = diary_of(
+    [entry(1), entry(2).replace("7", "13"), entry(3), entry(4).replace("7", "13")],
+    last_played: 4,
+  )
   tab.store(:local, "alphorn", damaged)
   tab.click(each("Hint about Vreni", "Call across the valley"))
   expect notices(tab) == ["Your saved play on evening 4 couldn’t be read, so it starts afresh."]
@@ -145,7 +136,7 @@ test "damage that comes while the page is open costs nothing that it knew, or th
 
 test "two tabs that open the same damage keep each other's calls, and set it aside once" {
   (one, other) = (open_blank_tab(), open_blank_tab())
-  damaged = diary_of(1, [entry(1), entry(2).replace("7", "13")])
+  damaged = diary_of([entry(1), entry(2).replace("7", "13")], last_played: 1)
   one.store(:local, "alphorn", damaged)
   for tab in [one, other] { tab.visit("/") }
   send_and_skip(one, "4 4 4")
@@ -157,7 +148,7 @@ test "two tabs that open the same damage keep each other's calls, and set it asi
 
 test "a damaged diary is left as it is if there's no room to set it aside, and play goes on" {
   tab = open_blank_tab()
-  damaged = diary_of(1, [entry(1), entry(2).replace("7", "13")])
+  damaged = diary_of([entry(1), entry(2).replace("7", "13")], last_played: 1)
   tab.store(:local, "alphorn", damaged)
   tab.set_storage_full(true)
   tab.visit("/")

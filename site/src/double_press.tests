@@ -1,8 +1,7 @@
 // A double click or a double tap does just what one press does, unless it begins on the ladder.
 import test_tabs { BrowserTab, css, wait }
-import ./playing {
-  Silence, blow, clear_by_keys, old_entry, on_ladder, open_calendar, send_and_skip,
-}
+import ./diary_text { diary_of, entry_text }
+import ./playing { Silence, blow, clear_by_keys, on_ladder, open_calendar, send_and_skip }
 import ./pointing { Pointer, open_with }
 import ./speaker { Speaker }
 
@@ -88,9 +87,9 @@ fn put_up(tab: BrowserTab, cover: Cover) -> (F64, F64) {
 
 // Evenings 1 and 2 are won, and the damage to evening 9 brings a notice.
 fn after_pressing(tab: BrowserTab, pointer: Pointer, cover: Cover, is_double: Bool) -> List<Text?> {
-  played = [old_entry(1, ["4 10 8--"], ""), old_entry(2, ["12 4 5--"], "")]
-  damage = if cover == :notice { ",[9,3]" } else { "" }
-  tab.store(:local, "alphorn", "\{\"sittings\":[{played.join(",")}{damage}]\}")
+  var entries: List<Text> = [entry_text(1, ["4 10 8--"]), entry_text(2, ["12 4 5--"])]
+  if cover == :notice { entries.push("[9,3]") }
+  tab.store(:local, "alphorn", diary_of(entries))
   tab.store(:local, "alphorn-drafts", none)
   tab.visit("/?evening=1")
   (x, y) = put_up(tab, cover)

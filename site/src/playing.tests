@@ -16,6 +16,14 @@ pub Silence is Speaker {
   fn set_muted(self, _is_muted: Bool) {}
 }
 
+// Opens the page in a browser that has this text saved as its diary.
+pub fn open_saved(diary: Str, address: Str = "/") -> BrowserTab {
+  tab = open_blank_tab()
+  tab.store(:local, "alphorn", diary)
+  tab.visit(address)
+  tab
+}
+
 // Blows notes such as "4 8 6--" by holding their pads.
 pub fn blow(tab: BrowserTab, call: Str) {
   for note in notes(call) {
@@ -155,21 +163,4 @@ pub fn evidence(tab: BrowserTab) -> (List<Text>, List<Text>, Int) {
     tab.texts(css(".unmoved-calls small")),
     tab.count(css(".herder-card .tile")),
   )
-}
-
-// This is spelled out, so that it stays the text that was saved before there were guesses.
-pub fn old_entry(night: Int, calls: [Str], hints: Str) -> Text {
-  saved = calls.map(call => {
-    played = notes(call).map(note => "\{\"harmonic\":{note.harmonic},\"beats\":{note.beats}\}")
-    "[{played.join(",")}]"
-  })
-
-  "[{night},\{\"calls\":[{saved.join(",")}],\"hints\":[{hints}]\}]"
-}
-
-pub fn open_old_diary(entries: [Text]) -> BrowserTab {
-  tab = open_blank_tab()
-  tab.store(:local, "alphorn", "\{\"last_played\":17,\"sittings\":[{entries.join(",")}]\}")
-  tab.visit("/")
-  tab
 }

@@ -1,8 +1,9 @@
 // What the calendar shows of evenings that are begun and not won.
 import test_tabs { BoundingBox, css, open_tab, wait }
+import ./diary_text { diary_of, entry_text }
 import ./playing {
-  Silence, begun, blow, figures, guess, labeled_best, lit_peaks, old_entry, open_calendar,
-  open_old_diary, send, send_and_skip,
+  Silence, begun, blow, figures, guess, labeled_best, lit_peaks, open_calendar, open_saved, send,
+  send_and_skip,
 }
 import ./pointing { is_inside }
 import ./speaker { Speaker }
@@ -85,12 +86,13 @@ test "an open calendar keeps up with calls from other tabs, on its own evening o
 
 test "a diary from before there were figures shows them, whole, on a laptop and on a phone" {
   set_time_limit(120s)
-  tab = open_old_diary([
-    old_entry(1, ["4 10 8", "4 4 4"], ""),
-    old_entry(2, ["12 4 8"], ""),
-    old_entry(3, ["4 11 5"], ""),
-    old_entry(100, ["4 10 8", "7 7 7"], ""),
-  ])
+  entries = [
+    entry_text(1, ["4 10 8", "4 4 4"]),
+    entry_text(2, ["12 4 8"]),
+    entry_text(3, ["4 11 5"]),
+    entry_text(100, ["4 10 8", "7 7 7"]),
+  ]
+  tab = open_saved(diary_of(entries, last_played: 17))
   tab.set_reduced_motion(true)
   open_calendar(tab)
   expect begun(tab) == ["1 2/3", "2 3/4", "100 2/5"] and tab.texts(css(".won")) == ["3"]

@@ -1,3 +1,4 @@
+import ./diary_text { diary_of, entry_text }
 import ./evening { Alp, Herder }
 import ./horn { Phrase }
 import ./notation { phrase }
@@ -50,11 +51,9 @@ test "a field that's left out, or one from a later build, isn't damage" {
 }
 
 test "a diary with no guesses is saved just as it was before there were any" {
-  call = `[{"harmonic":4,"beats":1},{"harmonic":5,"beats":1},{"harmonic":6,"beats":1}]`
   var played = Diary()
   played.add_call(3, phrase("4 5 6"), Map())
-  expect json.encode(played)
-    == "\{\"last_played\":3,\"sittings\":[[3,\{\"calls\":[{call}],\"hints\":[]\}]]\}"
+  expect json.encode(played) == diary_of([entry_text(3, ["4 5 6"])], last_played: 3)
 }
 
 test "damage to the guesses costs their evening and no other, with a notice" {
@@ -77,7 +76,7 @@ test "damage to the guesses costs their evening and no other, with a notice" {
 
 test "two entries with one number lose both, even if only their guesses differ" {
   entry = json.encode((41, sample().sitting(41)))
-  salvaged = of_diary("\{\"sittings\":[{entry},{entry.replace("arch", "bowl")}]\}")
+  salvaged = of_diary(diary_of([entry, entry.replace("arch", "bowl")]))
   expect evenings_in(salvaged) == [] and salvaged.lost == [41]
 }
 

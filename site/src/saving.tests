@@ -1,8 +1,9 @@
 // While there's room, whatever is played in any tab is saved.
 import test_tabs { BrowserTab, css, open_tab }
+import ./diary_text { diary_of, entry_text }
 import ./playing {
-  Silence, figures, go_to, guess, old_entry, on_ladder, open_old_diary, send_and_skip_by_keys,
-  send_by_keys, type_call,
+  Silence, figures, go_to, guess, on_ladder, open_saved, send_and_skip_by_keys, send_by_keys,
+  type_call,
 }
 import ./speaker { Speaker }
 import ./taste { Taste }
@@ -108,9 +109,8 @@ fn Night.play(edit self, tab: BrowserTab, player: Player, deed: Deed) {
 }
 
 fn open_begun() -> BrowserTab {
-  tab = open_old_diary([1, 2, 3].map(night => old_entry(night, ["4 4 4"], "")))
-  tab.visit("/?evening=1")
-  tab
+  entries = [1, 2, 3].map(night => entry_text(night, ["4 4 4"]))
+  open_saved(diary_of(entries, last_played: 17), address: "/?evening=1")
 }
 
 test "whatever one tab couldn't save, and another then played, both are kept once there's room" {
@@ -181,13 +181,15 @@ test "unsaved play is added to a diary that the tab hasn't heard of, even a dama
   one.set_storage_full(true)
   send_and_skip_by_keys(one, "5 5 5")
   one.set_storage_full(false)
-  damage = each("", ",[9,3]")
-  text = "\{\"sittings\":[{old_entry(1, ["4 4 4", "6 6 6"], "")}{damage}]\}"
+  is_damaged = each(false, true)
+  var entries: List<Text> = [entry_text(1, ["4 4 4", "6 6 6"])]
+  if is_damaged { entries.push("[9,3]") }
+  text = diary_of(entries)
   one.store(:local, "alphorn", text, is_heard: false)
   send_and_skip_by_keys(one, "7 7 7")
   one.reload()
   expect past_calls(one) == ["4 4 4", "6 6 6", "5 5 5", "7 7 7"]
-  expect (one.stored(:local, "alphorn.unread") == text) == (damage != "")
+  expect (one.stored(:local, "alphorn.unread") == text) == is_damaged
 }
 
 test "three tabs that all failed to save keep one another's calls" {

@@ -1,7 +1,7 @@
 import test_tabs { BrowserTab, css, open_tab, wait }
+import ./diary_text { diary_of, entry_text }
 import ./playing {
-  Silence, evidence, guess, old_entry, open_calendar, open_old_diary, send, send_and_skip,
-  skip_by_keys,
+  Silence, evidence, guess, open_calendar, open_saved, send, send_and_skip, skip_by_keys,
 }
 import ./speaker { Speaker }
 
@@ -79,11 +79,12 @@ test "only the first winning call can name the tastes, and not one before or aft
 
 test "evenings that were won before there were stars get those that they earned" {
   late = ["4 4 4", "4 4 4", "4 4 4", "4 4 4", "4 4 4", "4 4 4", "4 4 4", "4 10 8--"]
-  tab = open_old_diary([
-    old_entry(1, late, ""),
-    old_entry(3, ["4 11 5"], ""),
-    old_entry(17, ["4 10 8"], `"vreni"`),
-  ])
+  entries = [
+    entry_text(1, late),
+    entry_text(3, ["4 11 5"]),
+    entry_text(17, ["4 10 8"], hints: ["vreni"]),
+  ]
+  tab = open_saved(diary_of(entries, last_played: 17))
   expect tab.count(css(".toast")) == 0
   expect on_calendar(tab, [1, 3, 17]) == ("3 stars this summer", [1, 2, 0])
   tab.click("Vreni’s card")
@@ -93,7 +94,8 @@ test "evenings that were won before there were stars get those that they earned"
 
 test "a win with no stars is still gold, and a screen reader is told each evening's" {
   late = List.filled(7, "4 4 4"[..]) + ["4 10 8--"]
-  tab = open_old_diary([old_entry(1, late, `"ueli"`), old_entry(3, ["4 11 5"], `"ueli"`)])
+  entries = [entry_text(1, late, hints: ["ueli"]), entry_text(3, ["4 11 5"], hints: ["ueli"])]
+  tab = open_saved(diary_of(entries, last_played: 17))
   tab.click("Evening 17")
   expect tab.texts(css(".won")) == ["1", "3"] and tab.is_visible("1 star this summer")
   told =

@@ -1,10 +1,11 @@
 // People have played these evenings, and their saved calls are judged afresh on each visit. So
 // golden/summer.txt is a promise to them: if a test here fails, mend the code and leave that file.
-import test_tabs { css, open_blank_tab }
+import test_tabs { css }
+import ./diary_text { diary_of, entry_text }
 import ./evening { Evening, EveningNumber, summer_evenings }
 import ./horn { Phrase }
 import ./notation { phrase, written }
-import ./playing { Silence }
+import ./playing { Silence, open_saved }
 import ./repertoire { answers_of }
 import ./speaker { Speaker }
 
@@ -34,30 +35,23 @@ fn phrases_on(line: Str) -> List<Phrase> {
   calls.split(',').list().map(call => phrase(call))
 }
 
-// This is spelled out, so that it stays the text that's in people's browsers.
-fn as_saved(call: Phrase) -> Text {
-  "[{call.map(note => "\{\"harmonic\":{note.harmonic},\"beats\":{note.beats}\}").join(",")}]"
-}
-
 // On each evening, this player copied Vreni's four answers, took a hint, and then won.
 fn diary_of_a_whole_summer() -> Text {
   var sittings = List<Text>()
   for index, entry in entries() {
     lines = entry.lines()
-    calls = (phrases_on(lines[1]) + phrases_on(lines[0])).map(call => as_saved(call))
-    sittings.push("[{index + 1},\{\"calls\":[{calls.join(",")}],\"hints\":[\"ueli\"]\}]")
+    calls = (phrases_on(lines[1]) + phrases_on(lines[0])).map(call => written(call))
+    sittings.push(entry_text(index + 1, calls, hints: ["ueli"]))
   }
 
-  "\{\"last_played\":1,\"sittings\":[{sittings.join(",")}]\}"
+  diary_of(sittings, last_played: 1)
 }
 
 // The test above runs as native code, and this one runs the JavaScript that people get.
 test "a summer that was saved is still won on the page, with the answers on record"
     with test_tabs, Speaker = Silence {} {
   set_time_limit(120s)
-  tab = open_blank_tab()
-  tab.store(:local, "alphorn", diary_of_a_whole_summer())
-  tab.visit("/")
+  tab = open_saved(diary_of_a_whole_summer())
   for entry in entries() {
     phrases = entry.lines().flat_map(line => phrases_on(line))
     expect tab.texts(css(".hidden-phrase text, .answers text"))
