@@ -1,6 +1,6 @@
 import test_tabs { BrowserTab, css, open_blank_tab, open_tab }
 import ./diary_text { diary_of, entry_text }
-import ./playing { Silence, blow, on_ladder, open_saved, send_and_skip, send_by_keys }
+import ./playing { Silence, blow, lit_peaks, on_ladder, open_saved, send_and_skip, send_by_keys }
 import ./speaker { Speaker }
 
 with test_tabs, Speaker = Silence {}
@@ -40,6 +40,17 @@ test "a damaged note loses its own evening and no other, and the player is told 
   expect saved(tab, "alphorn.unread") == damaged
   tab.visit("/?evening=1")
   expect tab.is_visible("In 1 call and with no hints, before nightfall.")
+}
+
+test "a saved call is refused if the horn couldn't play it" {
+  tab = open_tab("/")
+  send_and_skip(tab, "4 12 8")
+  for key in ["alphorn", "alphorn-drafts"] {
+    tab.store(:local, key, saved(tab, key).replace("12", "13"))
+  }
+
+  tab.reload()
+  expect on_ladder(tab) == "" and lit_peaks(tab) == []
 }
 
 test "a diary that has no evenings in it starts the summer over, with a notice to dismiss" {

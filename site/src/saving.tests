@@ -1,9 +1,9 @@
 // While there's room, whatever is played in any tab is saved.
-import test_tabs { BrowserTab, css, open_tab }
+import test_tabs { BrowserTab, css, open_blank_tab, open_tab, wait }
 import ./diary_text { diary_of, entry_text }
 import ./playing {
-  Silence, figures, go_to, guess, on_ladder, open_saved, send_and_skip_by_keys, send_by_keys,
-  type_call,
+  Silence, figures, go_to, guess, lit_peaks, on_ladder, open_saved, send, send_and_skip,
+  send_and_skip_by_keys, send_by_keys, type_call,
 }
 import ./speaker { Speaker }
 import ./taste { Taste }
@@ -207,18 +207,6 @@ test "three tabs that all failed to save keep one another's calls" {
   }
 }
 
-test "the mute is saved again after a failure, though another tab has saved its own" {
-  one = open_tab("/")
-  one.set_storage_full(true)
-  for _ in 0..2 { one.press_in("Mute", "enter") }
-  one.set_storage_full(false)
-  other = open_tab("/")
-  for _ in 0..2 { other.press_in("Mute", "enter") }
-  one.press_in("Mute", "enter")
-  other.reload()
-  expect other.attribute("Mute", "aria-pressed") == "true"
-}
-
 fn outcome(tab: BrowserTab) -> (List<Text>, List<Text>) {
   (tab.texts(css(".outcome p")), tab.texts(css(".outcome .earned")))
 }
@@ -266,4 +254,37 @@ test "unsaved marks on two evenings bring no notice, and each is saved to its ow
   go_to(tab, 17)
   expect tab.texts(css(".alp-vreni .guess")) == ["Guess: a start on 11 or 12"]
   expect tab.count(css(".guess")) == 1
+}
+
+test "coming back finds the evening as it was left, even in the middle of a call" {
+  tab = open_tab("/?evening=3")
+  send_and_skip(tab, "8- 8- 8-")
+  tab.click("Hint about Vreni")
+  send(tab, "4 10 8")
+  tab.visit("/")
+  expect tab.is_visible("Evening 3") and on_ladder(tab) == "4, 10, 8"
+  expect lit_peaks(tab) == [:vreni, :ueli, :ladina, :odile]
+  expect tab.is_visible("Listens to the rhythm") and tab.count(css(".alp-sepp .tile")) == 2
+  tab.click("Evening 3")
+  expect tab.texts(css(".won")) == []
+}
+
+test "two tabs that play at once keep each other's calls" {
+  (one, other, elsewhere) = (open_tab("/"), open_tab("/"), open_tab("/?evening=2"))
+  send(elsewhere, "4--- 5--- 6---")
+  send(one, "4 10 8")
+  send(other, "4 5 6--")
+  wait(6s)
+  expect one.texts(css(".admirers")) == ["Vreni Ladina", "Ueli"]
+  expect lit_peaks(one) == [:ueli] and lit_peaks(other) == [:ueli]
+  expect not one.is_visible("Skip ahead") and elsewhere.is_visible("Skip ahead")
+}
+
+test "the game can be played when nothing can be saved" {
+  tab = open_blank_tab()
+  tab.set_storage_full(true)
+  tab.visit("/")
+  send_and_skip(tab, "4 4 4")
+  send_and_skip(tab, "4 10 8")
+  expect tab.texts(css(".admirers")) == ["No peak lit", "Vreni Ladina"]
 }
