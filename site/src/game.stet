@@ -6,19 +6,26 @@ import ./draft { Draft }
 import ./evening { Alp, Evening, EveningNumber, Herder }
 import ./exchange { long_after }
 import ./horn { Phrase }
-import ./marking
-import ./saving
+import ./saved_diary
+import ./saved_ladders
+import ./saved_marks
 import ./score
 import ./shaping
 import ./sitting { Insight, Triumph }
 import ./speaker { Speaker }
+import ./taste { Taste }
+
+// As the page is left, whatever is unsaved is tried in this order.
+pub live penciled = saved_marks.keeper()
+live played = saved_diary.keeper(on.outside_change: drop_overtaken_call())
+live ladders = saved_ladders.keeper()
 
 // This is read once, so that play in another tab can't change which evening this one shows.
-var opening_number = saving.diary.last_played
+var opening_number = @played.diary.last_played
 live number = number_in_address() else @opening_number
 
 pub live tonight = Evening(@number)
-pub live so_far = saving.diary.sitting(@number)
+pub live so_far = @played.diary.sitting(@number)
 pub live latest = @so_far.latest_exchange(@tonight)
 
 // This counts milliseconds since the latest call began.
@@ -53,13 +60,13 @@ pub live triumph: Triumph? = if @first_win is some(won) and won.calls <= @judged
 }
 
 pub fn triumph_on(which: EveningNumber) -> Triumph? {
-  if which == @number { @triumph } else { saving.diary.triumph(which) }
+  if which == @number { @triumph } else { @played.diary.triumph(which) }
 }
 
 pub live best_so_far: Best? = best.among(@judged_calls, @tonight)
 
 pub fn best_on(which: EveningNumber) -> Best? {
-  if which == @number { @best_so_far } else { saving.diary.best(which) }
+  if which == @number { @best_so_far } else { @played.diary.best(which) }
 }
 
 // The shadow takes five seconds to climb after each call.
@@ -94,17 +101,17 @@ task keep_draft {
 
   tonight_number = @number
   last_sent = @so_far.calls.last().map(call => Draft.from_phrase(call))
-  var kept = saving.draft_of(tonight_number) else last_sent else Draft()
+  var kept = @ladders.newest(tonight_number) else last_sent else Draft()
   shaping.start_from(kept)
   loop {
     await until shaping.call.notes != kept.notes
     kept = shaping.call
-    saving.set_draft(tonight_number, kept)
+    @ladders.set(tonight_number, kept)
   }
 }
 
 // If another tab has called on this evening, the call that's sounding here is no longer the latest.
-pub fn drop_overtaken_call() {
+fn drop_overtaken_call() {
   if carry.running and @so_far.calls.size != @calls_when_sent { settle() }
 }
 
@@ -119,8 +126,7 @@ pub fn insight(about: Alp) -> Insight {
 
 pub fn take_hint(about: Alp) {
   earlier = @so_far.hints_about(about)
-  saving.catch_up()
-  saving.record(:hint(@number, about, earlier))
+  @played.record(() => :hint(@number, about, earlier))
 }
 
 pub fn study(answer: Study) {
@@ -138,11 +144,20 @@ pub fn stop_studying() {
 pub fn send(call: Phrase) {
   if @is_waiting { return }
   shaping.let_go()
-  saving.catch_up()
-  saving.record(:call(@number, call, marking.standing_guesses()))
+  @played.record(() => :call(@number, call, standing_guesses()))
   @calls_when_sent = @so_far.calls.size
   stop_studying()
   carry()
+}
+
+fn standing_guesses() -> Map<Alp, Taste> {
+  var standing = Map<Alp, Taste>()
+  for herder in @tonight.herders {
+    liking = @penciled.get(@number, herder.alp).standing_guess(card_of(herder)) else continue
+    standing[herder.alp] = liking
+  }
+
+  standing
 }
 
 action carry() {

@@ -5,11 +5,7 @@ pub type Overlay<K: Key + Copy + Owned, V: Equal + Copy + Owned> {
   pub readonly unsaved: Map<K, V>,
 }
 
-pub fn over<K: Key + Copy + Owned, V: Equal + Copy + Owned>(
-  take saved: Map<K, V>,
-) -> Overlay<K, V> {
-  Overlay { saved, unsaved: Map() }
-}
+pub fn Overlay.new(take saved: Map<K, V>) -> Overlay<K, V> { Overlay { saved, unsaved: Map() } }
 
 pub fn Overlay.get(self, key: K) -> V? { @unsaved.get(key) else @saved.get(key) }
 
