@@ -106,11 +106,11 @@ test "however evenings are damaged, the rest are kept exactly and the lost are n
   last: Size,
 ) {
   set_time_limit(120s)
-  var all = List<Text>(), whole = List<Text>(), lost = List<Int>()
+  var all = List<Text>(), kept = List<Text>(), lost = List<Int>()
   for index, night in nights {
     text = entry(index + 1)
     all.push(if night.harm is some(harm) { text.replace(harm.from, harm.to) } else { text })
-    if night.harm is none { whole.push(text) } else { lost.push(index + 1) }
+    if night.harm is none { kept.push(text) } else { lost.push(index + 1) }
   }
 
   last_played = last % nights.size + 1
@@ -123,7 +123,7 @@ test "however evenings are damaged, the rest are kept exactly and the lost are n
   tab.visit("/?evening=9")
   send_by_keys(tab, "4 4 4")
   called = entry_text(9, ["4 4 4"])
-  expect saved(tab, "alphorn") == diary_of(whole + [called], last_played: 9)
+  expect saved(tab, "alphorn") == diary_of(kept + [called], last_played: 9)
   expect tab.stored(:local, "alphorn.unread")
     == if lost.is_empty() { none } else { some(diary_of(all, last_played: last_played)) }
   tab.reload()

@@ -28,7 +28,7 @@ pub fn split(text: Str) -> List<Text> {
   pieces.reversed()
 }
 
-// If an entry is whole, any words after it are what's left of one whose beginning was damaged.
+// If an entry is still JSON, any words after it are what's left of one whose beginning was damaged.
 fn pieces_of(stretch: Str) -> List<Text> {
   var depth = 0, size = 0
   for byte in stretch.bytes {

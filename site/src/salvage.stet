@@ -1,4 +1,10 @@
 // Reads what's saved in the browser, and keeps every evening that can be read in full.
+//
+// - An evening is *readable* if all of it can be read with nothing guessed. Any other is lost.
+// - A diary is *undamaged* if its evenings are all readable, and so is the text around them. It may
+//   still be laid out another way, leave a field out, or have a field from a later build.
+// - An undamaged diary is *as written* if the page would write the very same text. Nearly all are,
+//   and that's several times quicker to check, so it's tried first.
 import json
 import ./diary { Diary }
 import ./draft { Draft }
@@ -6,22 +12,33 @@ import ./entries { Entry }
 import ./evening { EveningNumber }
 import ./sitting { Sitting }
 
+const diary_fields: List<Str> = ["last_played", "sittings"]
+const sitting_fields: List<Str> = ["calls", "hints", "guesses"]
+const note_fields: List<Str> = ["harmonic", "beats"]
+
 // Damage can also hide which evenings it took.
 pub data Salvage { diary: Diary = Diary(), lost: List<Int> = [], has_unnamed_loss: Bool = false }
 
-// Nearly every diary is just as the page wrote it, which is several times quicker to check.
-fn untouched_diary(text: Str) -> Diary? {
+// This is none if there's any damage.
+pub fn undamaged_diary(text: Str) -> Diary? {
+  if diary_as_written(text) is some(written) { return written }
+  salvaged = of_diary(text)
+  is_undamaged = salvaged.notice() is none and json.try_decode<Diary>(text) == salvaged.diary
+  if is_undamaged { salvaged.diary } else { none }
+}
+
+fn diary_as_written(text: Str) -> Diary? {
   written = try json.try_decode<Diary>(text)
   is_in_summer = written.sittings.all((number, _) => EveningNumber.of(number) is not none)
   if is_in_summer and json.encode(written) == text { written } else { none }
 }
 
 pub fn of_diary(text: Str) -> Salvage {
-  if untouched_diary(text) is some(untouched) { return Salvage { diary: untouched } }
+  if diary_as_written(text) is some(written) { return Salvage { diary: written } }
   doc = json.parse(text) catch _ { return of_broken_diary(text) }
   sittings = doc.at("sittings")
   if sittings.as_list() is none {
-    is_unplayed = sittings.value() is :missing and is_sound(doc.root(), ["last_played", "sittings"])
+    is_unplayed = sittings.value() is :missing and has_readable_fields(doc.root(), diary_fields)
     if not is_unplayed { return of_broken_diary(text) }
   }
 
@@ -37,32 +54,34 @@ fn of_broken_diary(text: Str) -> Salvage {
   gather(found, text.strip_prefix(`{"last_played":`)?.cut(',').0.to_int())
 }
 
+// The entry has no value unless its evening is readable.
 fn read_sitting(piece: Str) -> Entry<Sitting> {
   entry = entries.read<Sitting>(piece)
   doc = json.parse(piece) catch _ { return Entry { ..entry, value: none } }
   played = doc.root().item(1)
   notes = items_of(played.at("calls")).flat_map(call => items_of(call))
-  is_whole = is_sound_sitting(played) and notes.all(note => is_sound(note, ["harmonic", "beats"]))
-  if is_whole { entry } else { Entry { ..entry, value: none } }
+  is_readable = has_readable_fields(played, sitting_fields)
+    and notes.all(note => has_readable_fields(note, note_fields))
+  if is_readable { entry } else { Entry { ..entry, value: none } }
 }
 
 fn items_of(list: json.Node) -> List<json.Node> { (list.as_list() else json.no_items).list() }
 
-// JSON's reader would give a default to a field that's misspelled or null, and that's a guess.
-fn is_sound(record: json.Node, names: [Str]) -> Bool {
+// JSON's reader would give a default to a field that's null or misspelled, and that's a guess. So
+// each field has to have a value, or be left out with no stray member that could be it.
+fn has_readable_fields(record: json.Node, fields: [Str]) -> Bool {
   members = record.as_object() else return false
-  given = names.count(name => record.at(name).has_value())
-  given == names.size or given == members.count()
+  fields.all(field => match record.at(field).value() {
+    :null => false
+    :missing => not members.list().any(it => not fields.has(it.name) and could_be(field, it))
+    else => true
+  })
 }
 
-// The guesses may be left out beside a later build's field, but a stray list may be them,
-// misspelled.
-fn is_sound_sitting(played: json.Node) -> Bool {
-  if is_sound(played, ["calls", "hints", "guesses"]) { return true }
-  members = played.as_object() else return false
-  is_sound(played, ["calls", "hints"])
-    and played.at("guesses").value() is :missing
-    and members.list().count(member => member.value.as_list() is not none) == 2
+// The page itself leaves the guesses out when there are none. So a stray member beside them is
+// taken for a later build's field, unless it's a list, as they are.
+fn could_be(field: Str, stray: json.Member) -> Bool {
+  field != "guesses" or stray.value.as_list() is not none
 }
 
 fn gather(found: [Entry<Sitting>], last_played: Int?) -> Salvage {
@@ -96,7 +115,7 @@ fn gather(found: [Entry<Sitting>], last_played: Int?) -> Salvage {
 }
 
 // Fills the gaps from a diary that was read before the damage.
-pub fn Salvage.over(self, earlier: Diary) -> Salvage {
+pub fn Salvage.filled_from(self, earlier: Diary) -> Salvage {
   var sittings = copy earlier.sittings
   for number, played in @diary.sittings { sittings[number] = played }
   Salvage {
@@ -129,14 +148,6 @@ pub fn Salvage.notice(self) -> Text? {
 
   more = if @has_unnamed_loss { " Other evenings may have been lost too." } else { "" }
   "Your saved play on {named} afresh.{more}"
-}
-
-// This is none if there's any damage.
-pub fn whole_diary(text: Str) -> Diary? {
-  if untouched_diary(text) is some(untouched) { return untouched }
-  salvaged = of_diary(text)
-  is_whole = salvaged.notice() is none and json.try_decode<Diary>(text) == salvaged.diary
-  if is_whole { salvaged.diary } else { none }
 }
 
 pub fn of_drafts(text: Str) -> Map<Int, Draft> {

@@ -35,8 +35,8 @@ test "any diary that the page could save reads back as it was" (plays: List<Play
   }
 
   text = json.encode(played)
-  expect whole_diary(text) == played and of_diary(text) == Salvage { diary: played }
-  expect whole_diary(json.pretty(text)) == played
+  expect undamaged_diary(text) == played and of_diary(text) == Salvage { diary: played }
+  expect undamaged_diary(json.pretty(text)) == played
 }
 
 test "a field that's left out, or one from a later build, isn't damage" {
@@ -47,7 +47,7 @@ test "a field that's left out, or one from a later build, isn't damage" {
     "\{\"sittings\":[[3,\{\"calls\":[{call}]\}]]\}",
     "\{\"last_played\":3,\"sittings\":[[3,\{\"calls\":[{call}],\"hints\":[],\"at\":1\}]],\"v\":2\}",
   )
-  expect whole_diary(text) is not none and whole_diary(text) == json.try_decode<Diary>(text)
+  expect undamaged_diary(text) is not none and undamaged_diary(text) == json.try_decode<Diary>(text)
 }
 
 test "a diary with no guesses is saved just as it was before there were any" {
@@ -71,7 +71,7 @@ test "damage to the guesses costs their evening and no other, with a notice" {
   )
   damaged = json.encode(sample()).replace(from, to)
   expect evenings_in(of_diary(damaged)) == [30, 52] and of_diary(damaged).lost == [41]
-  expect whole_diary(damaged) is none
+  expect undamaged_diary(damaged) is none
 }
 
 test "two entries with one number lose both, even if only their guesses differ" {
@@ -98,7 +98,7 @@ test "a slip of one character in an evening costs no other, and is never a silen
 
       // A slip that gives another note or another evening can't be told from play.
       if evenings_in(salvaged).size < 3 {
-        expect salvaged.notice() is not none and whole_diary(damaged) is none
+        expect salvaged.notice() is not none and undamaged_diary(damaged) is none
       } else if slip != "1" and not text[at].is_digit() {
         expect salvaged.diary == played
       }
@@ -111,8 +111,9 @@ test "a diary that's cut short keeps the evenings before the cut, and says that 
   text = json.encode(played)
   for size in 0..text.size {
     salvaged = of_diary(text[..size])
-    whole = played.sittings.filter((night, sat) => text[..size].contains(json.encode((night, sat))))
-    expect salvaged.diary.sittings == whole and salvaged.has_unnamed_loss
+    before_cut =
+      played.sittings.filter((night, sat) => text[..size].contains(json.encode((night, sat))))
+    expect salvaged.diary.sittings == before_cut and salvaged.has_unnamed_loss
   }
 }
 
@@ -150,7 +151,7 @@ test "the notice says as much as the damage allows" {
 
 test "text with no evenings in it starts the summer over" {
   text = each("", "oops", "null", "7", "[]", `{"sittings":null}`, `{"sittings":[7]}`, `{"x":[]}`)
-  expect of_diary(text).diary == Diary() and whole_diary(text) is none
+  expect of_diary(text).diary == Diary() and undamaged_diary(text) is none
   expect of_diary(text).notice() == "Your saved summer couldn’t be read, so it starts over."
 }
 
@@ -158,7 +159,7 @@ test "damage outside the evenings loses no play, though it may hide which was la
   (from, to, last) = each((":52", ":520", 1), (":52", ":x", 1), ("sittings", "sitings", 52))
   damaged = json.encode(sample()).replace(from, to)
   expect of_diary(damaged) == Salvage { diary: Diary.of(last, sample().sittings) }
-  expect whole_diary(damaged) is none
+  expect undamaged_diary(damaged) is none
 }
 
 test "a ladder outlasts damage to its neighbors, even if the text is no longer JSON" {

@@ -19,7 +19,7 @@ pub helper keeper(on.outside_change) {
   live slot = storage.slot(
     key,
     @salvaged.diary,
-    from_text: salvage.whole_diary,
+    from_text: salvage.undamaged_diary,
     on.outside_change: on.outside_change(),
   )
 
@@ -44,7 +44,7 @@ pub helper keeper(on.outside_change) {
   // With no backlog, the slot follows other tabs by itself.
   fn catch_up() {
     var caught_up = copy (@backlog else return)
-    newest = Storage.get(:local, key).map(text => salvage.whole_diary(text)) else none
+    newest = Storage.get(:local, key).map(text => salvage.undamaged_diary(text)) else none
     caught_up.follow(newest else salvage_onto(caught_up.saved))
     @backlog = caught_up
     on.outside_change()
@@ -66,7 +66,7 @@ pub helper keeper(on.outside_change) {
   }
 
   fn salvage_onto(earlier: Diary) -> Diary {
-    @salvaged = salvage_saved().over(earlier)
+    @salvaged = salvage_saved().filled_from(earlier)
     @salvaged.diary
   }
 
