@@ -1,5 +1,6 @@
 import test_tabs { css, open_tab, wait }
 import ./playing { Silence, blow, lit_peaks, on_ladder, send_and_skip }
+import ./pointing { open_with }
 import ./speaker { Speaker }
 
 with test_tabs, Speaker = Silence {}
@@ -105,4 +106,13 @@ test "a command's keys do what its button does, whatever is on the ladder" {
   by_key.press_in(css("#ladder"), keys)
   if by_button.is_enabled(button) { by_button.click(button) }
   expect by_key.texts(css(".desk")) == by_button.texts(css(".desk"))
+}
+
+test "a note's key brings the ladder into view" {
+  tab = open_with(:mouse, 17, 900, height: 400)
+  before = tab.bounding_box(css("#ladder"))
+  expect before.y + before.height > 400.0
+  tab.press("a")
+  after = tab.bounding_box(css("#ladder"))
+  expect after.y >= 0.0 and after.y + after.height < 401.0 and tab.is_focused(css("#ladder"))
 }
