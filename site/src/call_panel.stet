@@ -1,5 +1,6 @@
 // Where the player shapes a call and sends it.
 import icons { Icon }
+import ./aim
 import ./draft { Draft }
 import ./game
 import ./horn
@@ -43,7 +44,7 @@ view SendButton() {
     disabled={game.is_waiting or shaping.call.phrase() is none}
     on.click={
       send()
-      ladder.take_focus()
+      aim.focus_ladder_in_place()
     }
   >
     <Icon name={icons.mountain}/>"Call across the valley"

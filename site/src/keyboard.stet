@@ -1,6 +1,7 @@
 // Playing by keys. The home row is the horn, and the other commands work while the ladder has the
 // focus, so that they don't take the arrows and Enter from the rest of the page.
 import widgets/shortcuts { Command }
+import ./aim
 import ./call_panel
 import ./game
 import ./horn { Harmonic }
@@ -33,7 +34,7 @@ pub fn blow_by_key(event: KeyEvent) {
   rung = home_row.find_where(letter => event.code == "Key{letter}") else return
   event.prevent_default()
   shaping.blow(horn.lowest + rung, :key(event.code))
-  Window.focus("ladder")
+  aim.focus_ladder_in_view()
 }
 
 pub fn run_command(event: KeyEvent) {

@@ -6,71 +6,11 @@ import ./exchange
 import ./game
 import ./horn { Harmonic, Note }
 import ./keyboard
+import ./pointer
 import ./shaping
-
-const rungs = horn.highest - horn.lowest + 1
-
-// A press this many pixels from a pad or a rung still counts, which covers the gaps between them.
-const slack = 4.0
-
-// Where the rungs are in the window.
-data Roll { left: F64, top: F64, width: F64, height: F64 }
-
-// A drag is measured against the rungs where they were when it began, so that only the pointer's
-// own movement counts. Sideways, it goes from the beat where it began, and the note's length then.
-data Drag { roll: Roll, from_beat: F64, beats: Int, has_stretched: Bool = false }
-
-var drag: Drag? = none
 
 fn row_of(note: Note) -> Int { horn.highest - note.harmonic + 1 }
 
-fn Roll.under(event: PointerEvent) -> Roll {
-  (left, top) = (event.client_x - event.x, event.client_y - event.y)
-  Roll { left, top, width: event.width, height: event.height }
-}
-
-fn Roll.beat_at(self, event: PointerEvent) -> F64 {
-  (event.client_x - @left) / @width * F64(horn.breath_beats)
-}
-
-fn Roll.harmonic_at(self, event: PointerEvent) -> Harmonic {
-  rungs_down = (event.client_y - @top) / @height * F64(rungs)
-  horn.highest - rungs_down.floor().to_int_clamped(0, rungs - 1)
-}
-
-fn is_meant(event: PointerEvent) -> Bool {
-  event.button == 0 and not aim.is_near_miss(event, slack)
-}
-
-// A press above or below a note moves it there, and one beyond the last note adds another.
-fn press(event: PointerEvent) {
-  if not is_meant(event) { return }
-  roll = Roll.under(event)
-  beat = roll.beat_at(event).floor().to_int_clamped(0, horn.breath_beats - 1)
-  match shaping.call.index_at(beat) {
-    some(index) => shaping.grab(index, roll.harmonic_at(event), :pointer(event.id))
-    none => shaping.blow(roll.harmonic_at(event), :pointer(event.id))
-  }
-
-  note = shaping.call.chosen() else return
-  @drag = Drag { roll, from_beat: roll.beat_at(event), beats: note.beats }
-}
-
-fn slide(event: PointerEvent) {
-  if shaping.grip != :pointer(event.id) { return }
-  held = @drag else return
-  shaping.retune(held.roll.harmonic_at(event))
-  beats_across = held.roll.beat_at(event) - held.from_beat
-  stretch = beats_across.round().to_int_clamped(-horn.longest_note, horn.longest_note)
-  if stretch == 0 and not held.has_stretched { return }
-  shaping.resize(held.beats + stretch)
-  @drag = Drag { ..held, has_stretched: true }
-}
-
-// Window.focus would scroll the whole ladder into view, and put another rung under the pointer.
-pub fn take_focus() { document.element("div#ladder").focus(prevent_scroll: true) }
-
-// The empty handler keeps a browser from handing a tap on the first beat to the pad beside it.
 pub view Ladder() {
   <div
     id="ladder"
@@ -89,9 +29,9 @@ pub view Ladder() {
     <ol
       class="roll"
       aria-label="Your notes"
-      on.pointerdown={press(event)}
-      on.pointermove={slide(event)}
-      on.mousedown={}
+      on.mount={aim.keep_taps(element)}
+      on.pointerdown={pointer.press(event)}
+      on.pointermove={pointer.slide(event)}
     >
       for index, note in shaping.call.notes key index {
         start = horn.total_beats(shaping.call.notes[..index])
@@ -109,17 +49,20 @@ pub view Ladder() {
   </div>
 }
 
-// The empty move handler keeps the pointer, so that a note ends even if it's let go elsewhere. A
-// click with no count comes from a keyboard or a screen reader.
+// The empty move handler keeps the pointer, so that a note ends even if it's let go elsewhere.
 view Pad(harmonic: Harmonic) {
   <button
     class="plain pad"
     class.held={shaping.grip is not none and shaping.call.chosen()?.harmonic == harmonic}
     aria-label="Blow harmonic {harmonic}"
-    on.pointerdown={if is_meant(event) { shaping.blow(harmonic, :pointer(event.id)) }}
+    on.pointerdown={if aim.is_on_ladder(event) { shaping.blow(harmonic, :pointer(event.id)) }}
     on.pointermove={}
     on.click={
-      if event.click_count == 0 { shaping.blow(harmonic, held_by: none) } else { take_focus() }
+      if aim.is_from_keys(event) {
+        shaping.blow(harmonic, held_by: none)
+      } else {
+        aim.focus_ladder_in_place()
+      }
     }
   >
     <b>{harmonic}</b>

@@ -1,4 +1,5 @@
 // Each herder's verdict on the latest call, and the answers that they've given so far.
+import browser
 import icons { Icon }
 import ./aim
 import ./card { Card }
@@ -92,7 +93,6 @@ view Thinking(card: Card) {
   </div>
 }
 
-// The empty handler keeps a browser from handing a tap here to a button nearby.
 view Check(liking: Taste) {
   is_met = liking.is_met_by(shaping.call.phrase() else return)
 
@@ -100,7 +100,7 @@ view Check(liking: Taste) {
     class="check"
     class.met={is_met}
     data-tip="Whether the call on the ladder has it"
-    on.mousedown={}
+    on.mount={aim.keep_taps(element)}
   >
     if is_met { "met" } else { "unmet" }
     <span class="sr-only">" on the ladder"</span>
@@ -127,22 +127,15 @@ pub fn describe(herder: Herder) -> Text {
   }
 }
 
-// The second half of a double click is ignored, or it would give the whole taste away. So is a tap
-// that came down beside the button. A click with no count comes from a keyboard or a screen reader.
+// A stray press would cost a star, or give the whole taste away.
 view HintButton(alp: Alp, is_first: Bool) {
-  var was_missed = false
-
-  <button
+  <aim.CarefulButton
     class="link hint"
     aria-label={if is_first { "Hint about {alp.herder}" } else { "Reveal {alp.herder}’s taste" }}
-    on.pointerdown={@was_missed = aim.is_near_miss(event)}
-    on.click={
-      is_meant = event.click_count == 0 or (event.click_count == 1 and not @was_missed)
-      if is_meant { game.take_hint(alp) }
-    }
+    on.press={game.take_hint(alp)}
   >
     if is_first { "Hint" } else { "Reveal" }
-  </button>
+  </aim.CarefulButton>
 }
 
 view Verdict(herder: Herder) {
