@@ -2,11 +2,11 @@
 import icons { Icon }
 import widgets/dialog
 import ./card { Card, Evidence }
+import ./clues { Answers }
 import ./evening { Alp }
 import ./game
 import ./horn
 import ./marking
-import ./notebook { Answers }
 import ./sketch { Sketch }
 import ./taste { Feature, Taste }
 
@@ -20,7 +20,7 @@ pub view HerderCard(card: Card, on.close) {
   >
     <header>
       <h2>{alp.herder}</h2>
-      <p>{notebook.describe(card.herder)}</p>
+      <p>{clues.describe(card.herder)}</p>
       <button on.click={on.close()}>"Close"</button>
     </header>
     <div class="sides">

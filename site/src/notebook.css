@@ -38,7 +38,6 @@ h3 { margin: 0; color: var(--voice); font-size: 1.05rem; line-height: 1.2 }
 .met { border-color: var(--voice); background: var(--voice); color: var(--background); font-weight: 700 }
 
 .answers { display: grid; grid-template-columns: repeat(4, minmax(0, 1fr)); gap: 0.25rem; color: var(--voice) }
-.unheard { aspect-ratio: 126 / 60; border: 1px dashed var(--border); border-radius: 0.4rem }
 
 /* Only a tap on the button itself takes a hint, so it fills all the room that's around it. */
 @media (pointer: coarse) {

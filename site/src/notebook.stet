@@ -3,14 +3,12 @@ import browser
 import icons { Icon }
 import ./aim
 import ./card { Card }
+import ./clues { Answers }
 import ./evening { Alp, Herder }
 import ./game
 import ./herder_card { HerderCard }
-import ./horn
 import ./marking
-import ./repertoire
 import ./shaping
-import ./sketch { Sketch }
 import ./taste { Taste }
 
 pub view Notebook() {
@@ -78,7 +76,9 @@ view Thinking(card: Card) {
   <div class="thinking" class.revealed={insight == :taste}>
     <div aria-live="polite">
       // A guess takes the place of the herder's distance, which is on their card too.
-      if insight != :nothing or marks.guess is none { <p class="about">{describe(herder)}</p> }
+      if insight != :nothing or marks.guess is none {
+        <p class="about">{clues.describe(herder)}</p>
+      }
       if game.triumph is none and marks.guess is some(liking) {
         <p class="guess" class.fallen={standing is none}>
           "{if standing is none { "Ruled out" } else { "Guess" }}: {liking.wish}"
@@ -107,26 +107,6 @@ view Check(liking: Taste) {
   </p>
 }
 
-pub view Answers(card: Card) {
-  (alp, answers) = (card.herder.alp, card.of_kind(:answer))
-
-  for answer in answers key answer.number {
-    <Answer
-      study={game.Study { from: alp, phrase: answer.phrase }}
-      label="{alp.herder}’s answer {answer.number}"
-    />
-  }
-  for _ in answers.size..repertoire.answer_count { <div class="unheard"></div> }
-}
-
-pub fn describe(herder: Herder) -> Text {
-  match game.insight(herder.alp) {
-    :nothing => "{herder.alp.peak}, {herder.alp.meters.with_commas()} m away"
-    :feature => "Listens to {herder.taste.feature.clue}"
-    :taste => "Wants {herder.taste.wish}"
-  }
-}
-
 // A stray press would cost a star, or give the whole taste away.
 view HintButton(alp: Alp, is_first: Bool) {
   <aim.CarefulButton
@@ -150,17 +130,4 @@ view Verdict(herder: Herder) {
       "unmoved"
     }
   </span>
-}
-
-view Answer(study: game.Study, label: Str) {
-  <button
-    class="plain tile"
-    aria-label={label}
-    aria-description={horn.spell(study.phrase)}
-    aria-current={game.studied == study}
-    data-tip="Hear it, and trace it on the ladder"
-    on.click={game.study(study)}
-  >
-    <Sketch notes={study.phrase}/>
-  </button>
 }
