@@ -25,7 +25,11 @@ pub view CallPanel() {
       >
         <Icon name={icons.delete}/><span class="wide-only">"Remove note"</span>
       </button>
-      <button class="ghost" disabled={is_empty and game.studied is none} on.click={clear()}>
+      <button
+        class="ghost"
+        disabled={is_empty and game.studied is none}
+        on.click={game.clear_ladder()}
+      >
         "Clear"
       </button>
       <SendButton/>
@@ -43,21 +47,12 @@ view SendButton() {
     aria-describedby="wait"
     disabled={game.is_waiting or shaping.call.phrase() is none}
     on.click={
-      send()
+      game.send()
       aim.focus_ladder_in_place()
     }
   >
     <Icon name={icons.mountain}/>"Call across the valley"
   </button>
-}
-
-pub fn send() {
-  if shaping.call.phrase() is some(phrase) { game.send(phrase) }
-}
-
-pub fn clear() {
-  shaping.start_from(Draft())
-  game.stop_studying()
 }
 
 fn advice(call: Draft) -> Text {

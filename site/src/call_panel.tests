@@ -1,5 +1,5 @@
 import test_tabs { css, open_tab, wait }
-import ./playing { Silence, answer_counts, blow, lit_peaks, on_ladder, send_and_skip }
+import ./playing { Silence, answer_counts, blow, lit_peaks, on_ladder, send, send_and_skip }
 import ./speaker { Speaker }
 
 with test_tabs, Speaker = Silence {}
@@ -13,7 +13,7 @@ test "a second call can't rob the player of a win's peaks, its answers or its ch
   set_time_limit(120s)
   tab = open_tab("/")
   tab.set_frame_rate(20)
-  playing.send(tab, "4 10 8--")
+  send(tab, "4 10 8--")
   (diary, changes) = (tab.stored(:local, "alphorn"), valley_changes())
   wait(0.5s)
   tab.press("a")
@@ -38,7 +38,7 @@ test "nothing is sent until the farthest herder's answer arrives" {
   set_time_limit(120s)
   tab = open_tab("/?evening=17")
   tab.set_frame_rate(20)
-  playing.send(tab, "4 10 8")
+  send(tab, "4 10 8")
   diary = tab.stored(:local, "alphorn")
   wait(1.3s)
   tab.press_in(css("#ladder"), "enter")
@@ -64,14 +64,14 @@ test "Escape on the ladder ends the wait" {
   tab.press("escape")
   expect lit_peaks(tab) == [:ladina, :sepp] and answer_counts(tab) == [1, 1, 1, 1, 1]
   expect tab.is_enabled("Call across the valley")
-  playing.send(tab, "12 6 5 4")
+  send(tab, "12 6 5 4")
   tab.click("Skip ahead")
   expect tab.is_visible("In 2 calls and with no hints, before nightfall.")
 }
 
 test "the wait is ended by skipping, a reload, another evening, or another tab's call on this one" {
   (tab, other) = (open_tab("/?evening=1"), open_tab("/?evening=1"))
-  playing.send(tab, "4 10 8")
+  send(tab, "4 10 8")
   expect tab.is_disabled("Call across the valley")
   expect tab.texts(css("#wait")) == ["Answers are coming. Wait, or skip ahead."]
   match each(0..4) {
@@ -82,7 +82,7 @@ test "the wait is ended by skipping, a reload, another evening, or another tab's
       tab.click("Go to evening 2")
       tab.back()
     }
-    else => playing.send(other, "4 5 6")
+    else => send(other, "4 5 6")
   }
 
   expect tab.is_enabled("Call across the valley") and not tab.has_text(css("#wait"), "Wait")
@@ -91,11 +91,11 @@ test "the wait is ended by skipping, a reload, another evening, or another tab's
 test "the player can go on with everything else during the wait, and none of it ends the wait" {
   (tab, other) = (open_tab("/"), open_tab("/?evening=2"))
   send_and_skip(tab, "4 4 4")
-  playing.send(tab, "4 10 8")
+  send(tab, "4 10 8")
   tab.click("Hint about Ueli")
   tab.click("Ladina’s answer 1")
   expect Speaker.play.calls.last()?.args.tones.map(tone => tone.harmonic) == [9, 12, 10, 6]
-  playing.send(other, "7 7 7")
+  send(other, "7 7 7")
 
   // Enter leaves a held note to grow, and the tracing where it is.
   tab.key_down("s")

@@ -141,7 +141,14 @@ pub fn stop_studying() {
   Speaker.play(:nearby, [])
 }
 
-pub fn send(call: Phrase) {
+pub fn clear_ladder() {
+  shaping.start_from(Draft())
+  stop_studying()
+}
+
+// Sends the call that's on the ladder.
+pub fn send() {
+  call = shaping.call.phrase() else return
   if @is_waiting { return }
   shaping.let_go()
   @played.record(() => :call(@number, call, standing_guesses()))

@@ -2,7 +2,6 @@
 // focus, so that they don't take the arrows and Enter from the rest of the page.
 import widgets/shortcuts { Command }
 import ./aim
-import ./call_panel
 import ./game
 import ./horn { Harmonic }
 import ./shaping
@@ -46,7 +45,7 @@ pub fn run_command(event: KeyEvent) {
 
 fn obey(order: Order) {
   match order {
-    :send => call_panel.send()
+    :send => game.send()
     :skip => game.settle()
     :earlier => shaping.choose(shaping.call.cursor - 1)
     :later => shaping.choose(shaping.call.cursor + 1)
@@ -55,7 +54,7 @@ fn obey(order: Order) {
     :longer => lengthen(1)
     :shorter => lengthen(-1)
     :remove => shaping.remove_note()
-    :clear => call_panel.clear()
+    :clear => game.clear_ladder()
   }
 }
 
