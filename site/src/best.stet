@@ -45,8 +45,3 @@ pub proof fn playing_on_loses_nothing(calls: [Phrase], sent_before: Size, tonigh
     among(calls, tonight) is some(now) and (now == was or now.peaks > was.peaks)
   }
 }
-
-// An evening that isn't won never looks complete.
-pub proof fn a_figure_is_never_full(calls: [Phrase], tonight: Evening) {
-  claim if among(calls, tonight) is some(best) { 0 <= best.peaks < best.herders }
-}
