@@ -1,8 +1,8 @@
 #!/usr/bin/env python3
 """Looks at the built page's pixels, to see that begun, won and untouched days look different."""
 import itertools
-import json
 
+from chromium import saved
 from chromium.tab import open_tab
 
 
@@ -11,12 +11,7 @@ def color_of(tab, night):
     return tab.color_at(box["left"] + 3, box["y"] + box["height"] / 2)
 
 
-def played(*harmonics):
-    return {"calls": [[{"harmonic": harmonic, "beats": 1} for harmonic in harmonics]]}
-
-
-diary = json.dumps({"sittings": [[2, played(12, 4, 8)], [3, played(4, 11, 5)]]})
-with open_tab("/?evening=17", f"localStorage.alphorn = {json.dumps(diary)}") as tab:
+with open_tab("/?evening=17", saved.diary({2: ["12 4 8"], 3: ["4 11 5"]})) as tab:
     tab.enter("main > header button[aria-haspopup]")
     assert tab.becomes_true("document.querySelector('dialog')?.getAnimations().length === 0")
     colors = [color_of(tab, night) for night in (2, 3, 4)]

@@ -1,33 +1,14 @@
 #!/usr/bin/env python3
 """Listens for the first sound of a visit, which a browser allows only after some kinds of input."""
+from chromium import saved
+from chromium.listening import LISTENER, MUTE
 from chromium.tab import Tab, open_tab
 
-# Notes the loudest sample that has reached the speakers.
-LISTENER = """
-  window.loudest = 0;
-  const connect = AudioNode.prototype.connect;
-  AudioNode.prototype.connect = function (target, ...rest) {
-    if (target instanceof AudioDestinationNode) {
-      const ear = connect.call(this, new AnalyserNode(this.context, { fftSize: 32768 }));
-      const samples = new Float32Array(ear.fftSize);
-      setInterval(() => {
-        ear.getFloatTimeDomainData(samples);
-        loudest = Math.max(loudest, ...samples);
-      }, 100);
-    }
-    return connect.call(this, target, ...rest);
-  };
-"""
-
 # Coming back to an evening that's won, a player can begin with any control that makes a sound.
-WON_EVENING = """
-  const call = last => [[4, 1], [10, 1], [8, last]].map(([harmonic, beats]) => ({ harmonic, beats }));
-  localStorage.alphorn = JSON.stringify({ sittings: [[1, { calls: [call(1), call(3)] }]] });
-"""
+WON_EVENING = saved.diary({1: ["4 10 8", "4 10 8--"]})
 
 # Enter on the ladder sends the call, and a tap or a click there adds a note.
 CONTROLS = [".pad", "#ladder", ".bar", ".row .primary", ".answers .tile", ".hidden-phrase"]
-MUTE = '[aria-label="Mute"]'
 
 
 def is_heard(press, control):

@@ -1,7 +1,11 @@
 #!/usr/bin/env python3
-"""Has the browser stop the sound while a horn is playing, and listens for what's left of it."""
+"""Has the browser stop the sound while a horn is playing, and listens for what's left of it.
+
+This is apart from leaving.py so that each takes under a minute.
+"""
 import time
 
+from chromium import saved
 from chromium.listening import LISTENER, SEND, leave_and_come_back, plays_on
 from chromium.tab import open_tab
 
@@ -42,7 +46,7 @@ def replay_answer(tab):
 
 def is_left_over(begin, stop):
     """Whatever stops the sound, and not the picture, none of it may be heard late."""
-    with open_tab("/?evening=17", LISTENER) as tab:
+    with open_tab("/?evening=17", LISTENER + saved.ladder(17, "4 10 8")) as tab:
         begin(tab)
         assert tab.becomes_true("loudest > 0.05"), "nothing sounds"
         stop(tab)

@@ -1,13 +1,14 @@
 #!/usr/bin/env python3
-"""Leaves the page in the middle of a call, comes Back, and looks and listens."""
+"""Leaves the page in the middle of a call, comes Back, and looks and listens.
+
+This follows one call through to the next, while late_sound.py tries every way that sound can stop.
+They play in real time, and are two scripts so that each takes under a minute.
+"""
 import time
 
+from chromium import saved
 from chromium.listening import LISTENER, SEND, leave_and_come_back, plays_on
 from chromium.tab import open_tab
-
-
-def count(tab, selector):
-    return tab.evaluate(f"document.querySelectorAll('{selector}').length")
 
 
 def check_next_call_keeps_time(tab):
@@ -21,13 +22,13 @@ def check_next_call_keeps_time(tab):
 
 
 def check_back(seconds_away):
-    with open_tab("/?evening=17", LISTENER) as tab:
+    with open_tab("/?evening=17", LISTENER + saved.ladder(17, "4 10 8")) as tab:
         tab.click(SEND)
         assert tab.becomes_true("loudest > 0.05"), "the call doesn't begin"
         time.sleep(2)
         leave_and_come_back(tab, seconds_away)
         assert not plays_on(tab), f"a horn plays on after {seconds_away} s away"
-        shown = [count(tab, part) for part in (".peak.lit", ".answers .tile", ".skip", SEND)]
+        shown = [len(tab.texts(part)) for part in (".peak.lit", ".answers .tile", ".skip", SEND)]
         assert shown == [2, 5, 0, 1], f"the call isn't over after {seconds_away} s away: {shown}"
         check_next_call_keeps_time(tab)
 

@@ -2,13 +2,13 @@
 """Leaves a muted page in the middle of a call, comes Back, and listens to the next call."""
 import time
 
-from chromium.listening import LISTENER, SEND, leave_and_come_back
+from chromium import saved
+from chromium.listening import LISTENER, MUTE, SEND, leave_and_come_back
 from chromium.tab import open_tab
 
-MUTE = '[aria-label="Mute"]'
 VRENI_ALONE = "document.querySelector('.alp-vreni .bubble') && !document.querySelector('.alp-ueli .bubble')"
 
-with open_tab("/?evening=17", LISTENER) as tab:
+with open_tab("/?evening=17", LISTENER + saved.ladder(17, "4 10 8")) as tab:
     tab.click(MUTE)
     tab.click(SEND)
     time.sleep(2)
@@ -18,7 +18,7 @@ with open_tab("/?evening=17", LISTENER) as tab:
     tab.click(".row .ghost:nth-child(2)")
     for harmonic in (12, 4, 8):
         tab.enter(f'[aria-label="Blow harmonic {harmonic}"]')
-    assert tab.evaluate("[...document.querySelectorAll('.bar')].map(it => it.ariaLabel)") == ["12", "4", "8"]
+    assert tab.texts(".bar") == ["12", "4", "8"]
     tab.click(SEND)
     assert not tab.becomes_true("loudest > 0", seconds=2), "the page sounds after Back, though it's muted"
 

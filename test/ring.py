@@ -1,7 +1,6 @@
 #!/usr/bin/env python3
 """Measures the focus ring on each herder's name in the built page, to see that it touches no words."""
-import json
-
+from chromium import saved
 from chromium.tab import open_tab
 
 # How far the focused name's ring is from each of the other things in its row.
@@ -14,9 +13,7 @@ CLEARANCES = """(() => {
     .map(other => Math.max(other.left - box.right, other.top - box.bottom) - reach)
 })()"""
 
-notes = [{"harmonic": harmonic, "beats": 1} for harmonic in (4, 10, 8)]
-diary = json.dumps({"sittings": [[17, {"calls": [notes], "hints": ["odile", "sepp", "sepp"]}]]})
-with open_tab("/?evening=17", f"localStorage.alphorn = {json.dumps(diary)}") as tab:
+with open_tab("/?evening=17", saved.diary({17: ["4 10 8"]}, hints={17: ["odile", "sepp", "sepp"]})) as tab:
     for width in (1280, 390):
         tab.command("Emulation.setDeviceMetricsOverride", width=width, height=800, deviceScaleFactor=1, mobile=False)
         for herder in ("vreni", "ueli", "ladina", "sepp", "odile"):

@@ -1,7 +1,6 @@
 #!/usr/bin/env python3
 """Looks at the built page's pixels, to see that a traced note shows where the player's own lies on it."""
-import json
-
+from chromium import saved
 from chromium.tab import open_tab
 
 
@@ -14,9 +13,7 @@ def is_outlined(tab, nth):
 
 
 # Vreni's first answer begins with a short 12 and a short 5. The player's 12 matches, and the 5 is longer.
-notes = [{"harmonic": harmonic, "beats": beats} for harmonic, beats in [(12, 1), (5, 4), (6, 1)]]
-diary = json.dumps({"sittings": [[17, {"calls": [notes]}]]})
-with open_tab("/?evening=17", f"localStorage.alphorn = {json.dumps(diary)}") as tab:
+with open_tab("/?evening=17", saved.diary({17: ["12 5--- 6"]})) as tab:
     tab.click('[aria-label="Vreni’s answer 1"]')
-    assert tab.evaluate("document.querySelectorAll('.bar').length") == 3
+    assert len(tab.texts(".bar")) == 3
     assert is_outlined(tab, 1) and is_outlined(tab, 2)

@@ -1,29 +1,29 @@
-"""Listens to the built page as it plays, on an evening whose ladder has 4 10 8."""
+"""Listens to the built page as it plays."""
 import time
 
 SILENCE = 0.001
 SEND = ".row .primary:enabled"
+MUTE = '[aria-label="Mute"]'
 
-# Notes the loudest new sample that has reached the speakers, and when each tone is due.
+# A preamble that notes the loudest sample to have reached the speakers, and when each tone is due.
+# After forget(), only later samples count.
 LISTENER = """
-  const call = [4, 10, 8].map(harmonic => ({ harmonic, beats: 1 }));
-  localStorage["alphorn-drafts"] = JSON.stringify([[17, { notes: call, cursor: 0 }]]);
   window.loudest = 0;
   window.due = [];
   const connect = AudioNode.prototype.connect;
   AudioNode.prototype.connect = function (target, ...rest) {
     if (target instanceof AudioDestinationNode) {
-      const ear = connect.call(this, new AnalyserNode(this.context));
+      const ear = connect.call(this, new AnalyserNode(this.context, { fftSize: 32768 }));
       const samples = new Float32Array(ear.fftSize);
-      let heardUntil = 0;
-      window.forget = () => { loudest = 0; heardUntil = ear.context.currentTime + 0.1; };
+      let since = 0, heardUntil = 0;
+      window.forget = () => { loudest = 0; since = ear.context.currentTime + 0.05; };
       window.audio = this.context;
       setInterval(() => {
-        if (ear.context.currentTime <= heardUntil) return;
+        if (ear.context.currentTime <= Math.max(since, heardUntil)) return;
         heardUntil = ear.context.currentTime;
         ear.getFloatTimeDomainData(samples);
-        loudest = Math.max(loudest, ...samples);
-      }, 20);
+        loudest = Math.max(loudest, ...samples.subarray(-Math.ceil((heardUntil - since) * ear.context.sampleRate)));
+      }, 50);
     }
     return connect.call(this, target, ...rest);
   };

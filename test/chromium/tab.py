@@ -103,9 +103,13 @@ class Tab:
         assert self.becomes_true(query), f"the page has no {selector}"
         return self.evaluate(f"{query}.getBoundingClientRect().toJSON()")
 
-    def middle_of(self, selector):
+    def spot_in(self, selector, across=0.5, down=0.5):
+        """The spot is given in shares of the element's width and height."""
         box = self.box_of(selector)
-        return {"x": box["x"] + box["width"] / 2, "y": box["y"] + box["height"] / 2}
+        return {"x": box["x"] + across * box["width"], "y": box["y"] + down * box["height"]}
+
+    def texts(self, selector):
+        return self.evaluate(f"[...document.querySelectorAll({json.dumps(selector)})].map(it => it.textContent)")
 
     def color_at(self, x, y):
         pixel = {"x": round(x), "y": round(y), "width": 1, "height": 1, "scale": 1}
@@ -113,15 +117,16 @@ class Tab:
         # The picture's only row has a byte for its filter, and then red, green and blue.
         return rows_of(png)[1:4]
 
-    def tap(self, selector):
-        self.command("Input.dispatchTouchEvent", type="touchStart", touchPoints=[self.middle_of(selector)])
+    def tap(self, selector, across=0.5, down=0.5, radius=1):
+        finger = {**self.spot_in(selector, across, down), "radiusX": radius, "radiusY": radius}
+        self.command("Input.dispatchTouchEvent", type="touchStart", touchPoints=[finger])
         time.sleep(0.1)
         self.command("Input.dispatchTouchEvent", type="touchEnd", touchPoints=[])
 
-    def click(self, selector):
-        point = self.middle_of(selector)
+    def click(self, selector, across=0.5, down=0.5, button="left"):
+        point = self.spot_in(selector, across, down)
         for kind in ("mousePressed", "mouseReleased"):
-            self.command("Input.dispatchMouseEvent", type=kind, button="left", clickCount=1, **point)
+            self.command("Input.dispatchMouseEvent", type=kind, button=button, clickCount=1, **point)
 
     def enter(self, selector):
         self.evaluate(f"document.querySelector({json.dumps(selector)}).focus()")
