@@ -1,79 +1,27 @@
 #!/usr/bin/env python3
 """Records the built page's real synthesizer in Chromium, and measures what comes out."""
 import array
+import base64
 import cmath
-import http.server
 import json
-import os
 import pathlib
-import queue
-import shutil
-import signal
-import subprocess
-import tempfile
-import threading
+
+from chromium.listening import MUTE, SEND, SILENCE
+from chromium.tab import open_tab
 
 RATE = 22050
 TRACKS = 8
 BEAT = 0.36
-SILENCE = 0.001
-SITE = pathlib.Path(os.environ["SITE"])
-RECORDER = pathlib.Path(__file__).parent / "sound" / "recorder.js"
-SEND = "button.primary:enabled"
-MUTE = '[aria-label="Mute"]'
+RECORDER = (pathlib.Path(__file__).parent / "chromium" / "recorder.js").read_text()
 SKIP = "button.skip"
-recordings = queue.Queue()
-
-
-class Handler(http.server.SimpleHTTPRequestHandler):
-    """Serves the site with the recorder added, and takes the recording."""
-
-    def __init__(self, *args):
-        super().__init__(*args, directory=SITE)
-
-    def do_GET(self):
-        if self.path == "/recorder.js":
-            self.reply("text/javascript", RECORDER.read_bytes())
-        elif self.path == "/take":
-            self.reply("application/json", json.dumps(self.server.take).encode())
-        elif self.path.startswith("/?"):
-            page = (SITE / "index.html").read_bytes()
-            self.reply("text/html", page + b'<script src="/recorder.js"></script>')
-        else:
-            super().do_GET()
-
-    def do_POST(self):
-        body = self.rfile.read(int(self.headers["Content-Length"]))
-        self.reply("text/plain", b"")
-        recordings.put(array.array("f", body))
-
-    def reply(self, kind, body):
-        self.send_response(200)
-        self.send_header("Content-Type", kind)
-        self.end_headers()
-        self.wfile.write(body)
-
-    def log_message(self, *args):
-        pass
 
 
 def record(seconds, steps):
     """Plays the third evening. Returns the left ear, the right, the player and the five herders."""
-    server = http.server.ThreadingHTTPServer(("127.0.0.1", 0), Handler)
-    server.take = {"seconds": seconds, "steps": steps}
-    threading.Thread(target=server.serve_forever, daemon=True).start()
-    chromium = os.environ.get("CHROME_PATH") or shutil.which("chromium")
-    with tempfile.TemporaryDirectory(ignore_cleanup_errors=True) as profile:
-        browser = subprocess.Popen(
-            [chromium, "--headless", "--no-sandbox", "--disable-background-networking",
-             "--remote-debugging-port=0", f"--user-data-dir={profile}",
-             f"http://127.0.0.1:{server.server_port}/?evening=3"],
-            stdout=subprocess.DEVNULL, stderr=subprocess.DEVNULL, start_new_session=True)
-        try:
-            tape = recordings.get(timeout=120)
-        finally:
-            os.killpg(browser.pid, signal.SIGKILL)
-            browser.wait()
+    with open_tab("/?evening=3", RECORDER) as tab:
+        tab.evaluate(f"void record({seconds}, {json.dumps(steps)})")
+        assert tab.becomes_true("window.recording", seconds=120), "the recording doesn't end"
+        tape = array.array("f", base64.b64decode(tab.evaluate("recording")))
     return [between(tape, track * seconds, (track + 1) * seconds) for track in range(TRACKS)]
 
 

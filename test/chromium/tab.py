@@ -66,10 +66,12 @@ class Tab:
 
     def next_message(self):
         message = bytearray()
-        while (byte := self.browser.stdout.read(1)) != b"\0":
-            assert byte, "Chromium has stopped"
-            message += byte
-        parsed = json.loads(message)
+        while not message.endswith(b"\0"):
+            waiting = self.browser.stdout.peek()
+            assert waiting, "Chromium has stopped"
+            piece, end, _ = waiting.partition(b"\0")
+            message += self.browser.stdout.read(len(piece + end))
+        parsed = json.loads(message[:-1])
         self.has_navigated |= parsed.get("method") == "Page.frameNavigated"
         return parsed
 

@@ -1,5 +1,5 @@
 // Runs inside the built page. It gives the synthesizer a context that records in place of playing,
-// clicks what the script asks for at the times that it names, and sends back the samples.
+// clicks what the script asks for at the times that it names, and leaves the samples in `recording`.
 const rate = 22050;
 const tracks = 8;
 
@@ -37,8 +37,7 @@ function tapEachHorn(tape) {
   };
 }
 
-async function record() {
-  const { seconds, steps } = await (await fetch("/take")).json();
+async function record(seconds, steps) {
   const tape = new OfflineAudioContext(tracks, seconds * rate, rate);
   const roll = tape.resume.bind(tape);
   tape.resume = async () => {};
@@ -54,8 +53,7 @@ async function record() {
   }
 
   const sound = await tape.startRendering();
-  const body = new Blob(Array.from({ length: tracks }, (_, i) => sound.getChannelData(i)));
-  await fetch("/recording", { method: "POST", body });
+  const reader = new FileReader();
+  reader.onload = () => { window.recording = reader.result.split(",")[1]; };
+  reader.readAsDataURL(new Blob(Array.from({ length: tracks }, (_, i) => sound.getChannelData(i))));
 }
-
-record();
