@@ -1,4 +1,4 @@
-import test_tabs { css, open_tab }
+import test_tabs { css, open_tab, wait }
 import ./playing { Silence, on_ladder, send_and_skip }
 import ./taste { Taste }
 
@@ -8,6 +8,31 @@ test "the first evening has three herders on three peaks" {
   tab = open_tab("/")
   expect tab.texts(css(".pasture")) == ["Vreni", "Ueli", "Ladina"]
   expect tab.count(css(".peak")) == 3
+}
+
+test "the example in README.md runs as shown" {
+  set_time_limit(120s)
+  tab = open_tab("/")
+  tab.set_frame_rate(4)
+  expect tab.is_visible("Evening 1") and tab.is_visible("Press a rung to blow a note.")
+  for key in ["a", "j", "g"] { tab.press(key) }
+  expect on_ladder(tab) == "4, 10, 8" and tab.is_visible("9 beats of breath left")
+  tab.press("enter")
+  wait(5s)
+  expect tab.texts(css(".verdict")) == ["lit", "unmoved", "lit"]
+  expect tab.is_visible("2 of 3 peaks lit")
+  wait(4s)
+  expect tab.attribute("Ueli’s answer 1", "aria-description")
+    == "5 for 2 beats, 6, 7 for 4 beats, 8, 9 for 4 beats"
+  expect not tab.has_text(css("#wait"), "Answers are coming")
+  for key in ["shift+right", "shift+right", "enter"] { tab.press(key) }
+  expect on_ladder(tab) == "4, 10, 8 for 3 beats"
+  wait(6s)
+  expect tab.is_visible("You lit the whole range") and tab.is_visible("Next evening")
+  expect tab.is_visible("In 2 calls and with no hints, before nightfall.")
+  expect tab.texts(css(".stars li"))
+    == ["Earned: before nightfall", "Earned: no hints", "Missed: every taste named"]
+  expect tab.texts(css(".alp-ueli .about")) == ["Wants a last note of 3 beats or more"]
 }
 
 test "the help lists every taste, and keys blow nothing while it's open" {
