@@ -71,11 +71,13 @@ fn items_of(list: json.Node) -> List<json.Node> { (list.as_list() else json.no_i
 // each field has to have a value, or be left out with no stray member that could be it.
 fn has_readable_fields(record: json.Node, fields: [Str]) -> Bool {
   members = record.as_object() else return false
-  fields.all(field => match record.at(field).value() {
-    :null => false
-    :missing => not members.list().any(it => not fields.has(it.name) and could_be(field, it))
-    else => true
-  })
+  for field in fields {
+    if record.at(field).has_value() { continue }
+    if record.at(field).value() is not :missing { return false }
+    if members.list().any(it => not fields.has(it.name) and could_be(field, it)) { return false }
+  }
+
+  true
 }
 
 // The page itself leaves the guesses out when there are none. So a stray member beside them is
